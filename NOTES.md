@@ -1,0 +1,21 @@
+# Notes
+
+## Open questions about the spec
+- **Do opposite commitments in one slot offset each other?** We assume so, since a battery has one
+  connection to the grid. The power limits and the losses apply to a slot's net power, so charging
+  3 MW and discharging 3 MW in the same slot moves no energy and loses none.
+- **Where is power measured?** We assume at the grid connection. Charging 1 MWh at an efficiency of
+  0.9 stores 0.9 MWh, and delivering 0.9 MWh at an efficiency of 0.9 takes 1 MWh from the store.
+- **What happens as time passes?** The spec only speaks of future slots, so a book has no clock, and
+  can't be told what was really called. Every standby stays uncertain for as long as the book lasts.
+
+## Rules that must always hold
+1. Whichever of my standby commitments are called, fully, partly or never, power and stored energy
+   stay within my battery's limits in every slot, with losses counted.
+2. No proposal and no cancellation can endanger a promise that I've made, however much later it is.
+3. A safe proposal or cancellation is never turned away, not even by a rounding error.
+4. Every refusal shows me calls that buyers could really make, and that would really break a limit.
+5. A refusal changes nothing, and an acceptance adds or removes just the commitment that I named.
+
+## Other rules
+- A commitment for 0 MW is accepted, and takes up its id like any other.
