@@ -1,0 +1,50 @@
+// A battery's limits, and what charging and discharging do to the energy that it stores.
+
+must only panic explicitly
+
+pub type Megawatts = Decimal(6)
+pub type MegawattHours = Decimal(6)
+pub type Share = Decimal(6)
+
+// The upper bounds are far beyond any battery. They keep the exact arithmetic within 128 bits.
+pub type Power = Megawatts where 0 <= it <= 1_000_000_000
+pub type Energy = MegawattHours where 0 <= it <= 1_000_000_000
+pub type Seconds = Int where 1 <= it <= 1_000_000_000
+
+// The share of energy that survives conversion.
+pub type Efficiency = Share where 0 < it <= 1
+
+// Power is measured at the grid connection, and energy inside the battery.
+pub data Battery {
+  slot_seconds: Seconds,
+  start_mwh: Energy,
+  min_mwh: Energy,
+  max_mwh: Energy,
+  max_charge_mw: Power,
+  max_discharge_mw: Power,
+  charge_efficiency: Efficiency,
+  discharge_efficiency: Efficiency,
+} where min_mwh <= start_mwh <= max_mwh, "start_mwh must be from min_mwh to max_mwh"
+
+// Net power, which is positive when charging. There's room for a full slot and one more proposal.
+pub type Watts = Int where -2_000_000_000_000_000 <= it <= 2_000_000_000_000_000
+
+const million = 1_000_000
+const seconds_per_hour = 3600
+
+// Stored energy is counted in grains, whose size depends on the battery. Discharging divides by an
+// efficiency, so a grain is made small enough to leave no remainder, and nothing is ever rounded.
+pub fn Battery.grains(self, energy: Energy) -> i128 {
+  i128(energy.units) * seconds_per_hour * million * @discharge_efficiency.units
+}
+
+// Returns the grains gained in one slot at this power, which are negative when discharging.
+pub fn Battery.gain(self, power: Watts) -> i128 {
+  grains_per_joule = if power >= 0 {
+    @charge_efficiency.units * @discharge_efficiency.units
+  } else {
+    million * million
+  }
+
+  i128(power) * @slot_seconds * grains_per_joule
+}
