@@ -48,3 +48,15 @@ pub fn Battery.gain(self, power: Watts) -> i128 {
 
   i128(power) * @slot_seconds * grains_per_joule
 }
+
+// Returns the megawatt-hours in this many grains.
+pub fn Battery.megawatt_hours(self, grains: i128) -> Fraction {
+  Fraction { numerator: grains, denominator: @grains(1) }
+}
+
+// An exact amount, which may not be in its lowest terms.
+pub data Fraction { numerator: i128, denominator: i128 } where denominator > 0
+
+pub fn megawatts(watts: Int) -> Fraction { Fraction { numerator: watts, denominator: million } }
+
+pub type Limit = max_charge | max_discharge | max_energy | min_energy

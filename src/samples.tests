@@ -1,5 +1,5 @@
 // Values that several modules' tests share.
-import ./battery { Battery }
+import ./battery { Battery, Fraction }
 
 // It has hourly slots, starts half full, and loses nothing.
 pub const lossless = Battery {
@@ -14,3 +14,8 @@ pub const lossless = Battery {
 }
 
 pub const lossy = Battery { ..lossless, charge_efficiency: 0.8, discharge_efficiency: 0.5 }
+
+// Returns true if this is exactly that many MW or MWh.
+pub fn is_exactly(amount: Fraction, whole: Int) -> Bool {
+  amount.numerator == amount.denominator * whole
+}
