@@ -1,0 +1,88 @@
+import ./battery { Limit, Power }
+import ./commitments { Call, Direction }
+import ./envelope { Slot }
+import ./samples { is_exactly, lossless, lossy }
+
+fn firm(direction: Direction, slot: Slot, power: Power) -> Commitment {
+  Commitment { kind: :firm, direction, slot, power }
+}
+
+fn standby(direction: Direction, slot: Slot, power: Power) -> Commitment {
+  Commitment { kind: :standby, direction, slot, power }
+}
+
+fn book_with(battery: Battery, proposals: [(Str, Commitment)]) -> Book {
+  var book = Book.new(battery)
+  for (id, proposal) in proposals { expect book.propose(id, proposal) is :accepted }
+  book
+}
+
+fn expect_refusal(verdict: Verdict, slot: Slot, limit: Limit, reached: Int, called: [Text]) {
+  :refused(Refusal { breach, calls }) = verdict else panic("it was accepted")
+  expect (breach.slot, breach.limit) == (slot, limit)
+  expect is_exactly(breach.reached, reached)
+  expect calls.keys().sorted() == called
+}
+
+test "commitments in one slot share its power" {
+  var book = book_with(lossless, [("a", standby(:charge, 0, 1)), ("b", standby(:charge, 1, 6))])
+  expect_refusal(book.propose("c", standby(:charge, 1, 5)), 1, :max_charge, 11, ["b", "c"])
+}
+
+test "a proposal that fits its own slot is refused if it endangers a later promise" {
+  var book = book_with(lossless, [("evening", standby(:discharge, 18, 8))])
+  verdict = book.propose("morning", firm(:discharge, 7, 3))
+  expect_refusal(verdict, 18, :min_energy, -1, ["evening"])
+  expect verdict is :refused(refusal)
+    and refusal.calls["evening"] == Call { direction: :discharge, slot: 18, power: 8 }
+  expect book.commitments.keys() == ["evening"]
+  expect book.propose("morning", firm(:discharge, 7, 2)) is :accepted
+}
+
+test "standbys in opposite directions don't offset each other" {
+  var book =
+    book_with(lossless, [("up", standby(:discharge, 0, 10)), ("down", standby(:charge, 0, 10))])
+  expect_refusal(book.propose("a", firm(:charge, 1, 1)), 1, :max_energy, 21, ["down"])
+  expect_refusal(book.propose("a", firm(:discharge, 1, 1)), 1, :min_energy, -1, ["up"])
+}
+
+test "losses apply to a slot's net power" {
+  // Calling all of this leaves 5 MW flowing out, which takes just the 10 MWh that's stored.
+  var book = book_with(lossy, [("in", firm(:charge, 0, 10)), ("out", standby(:discharge, 0, 15))])
+  expect_refusal(book.propose("a", firm(:discharge, 0, 1)), 0, :min_energy, -2, ["out"])
+}
+
+test "a limit is met exactly, though no slot's loss is a whole number" {
+  battery = Battery { ..lossless, discharge_efficiency: 0.3 }
+  var book = Book.new(battery)
+  for slot in 0..3 {
+    expect book.propose("{slot}", standby(:discharge, slot, 1)) is :accepted
+  }
+
+  expect book.propose("one watt", firm(:discharge, 3, 0.000001)) is :refused(_)
+}
+
+test "an id names one commitment, even if it's for no power" {
+  var book = book_with(lossless, [("a", firm(:charge, 0, 0))])
+  expect book.propose("a", firm(:charge, 1, 1)) fails :id_in_use
+}
+
+test "the largest numbers are handled exactly" {
+  battery = Battery {
+    slot_seconds: 1_000_000_000,
+    start_mwh: 1_000_000_000,
+    min_mwh: 0,
+    max_mwh: 1_000_000_000,
+    max_charge_mw: 1_000_000_000,
+    max_discharge_mw: 1_000_000_000,
+    charge_efficiency: 1,
+    discharge_efficiency: 1,
+  }
+
+  last = Int.max_value()
+  var book = book_with(battery, [("a", standby(:discharge, last, 3600))])
+  var verdict = book.propose("b", firm(:discharge, last, 1_000_000_000))
+  expect_refusal(verdict, last, :max_discharge, 1_000_003_600, ["a"])
+  verdict = book.propose("b", firm(:charge, 0, 900_000_000))
+  expect_refusal(verdict, 0, :max_energy, 250_001_000_000_000, [])
+}
