@@ -19,7 +19,7 @@ pub type Verdict = accepted | refused(Refusal)
 pub data Refusal { breach: Breach, calls: Calls }
 
 // A mistake isn't a refusal, since it says nothing about what's safe.
-pub type Mistake = id_in_use
+pub type Mistake = id_in_use | unknown_id
 
 pub fn Book.new(battery: Battery) -> Book {
   Book { battery, commitments: Map(), envelope: Envelope.new() }
@@ -40,6 +40,24 @@ pub fn Book.propose(edit self, id: Str, proposal: Commitment) -> Verdict fails M
   }
 
   @commitments[id] = proposal
+  @envelope = trial
+  :accepted
+}
+
+// Removes the commitment, unless some pattern of calls could then break a limit.
+pub fn Book.cancel(edit self, id: Str) -> Verdict fails Mistake {
+  commitment = @commitments.get(id) else fail :unknown_id
+
+  (low, high) = commitment.range()
+  swing = @envelope.get(commitment.slot)
+  var trial = @envelope
+  trial.set(Swing { ..swing, low: swing.low - low, high: swing.high - high })
+  if trial.first_breach(@battery) is some(breach) {
+    // Only a firm commitment can be needed by others, so this one isn't among the calls.
+    return :refused(Refusal { breach, calls: calls_toward(breach, @commitments) })
+  }
+
+  _ = @commitments.swap_remove(id)
   @envelope = trial
   :accepted
 }

@@ -86,3 +86,37 @@ test "the largest numbers are handled exactly" {
   verdict = book.propose("b", firm(:charge, 0, 900_000_000))
   expect_refusal(verdict, 0, :max_energy, 250_001_000_000_000, [])
 }
+
+test "a charge can't be canceled while a later promise needs its energy" {
+  var book = book_with(lossless, [
+    ("in", firm(:charge, 0, 5)),
+    ("out", firm(:discharge, 1, 6)),
+    ("up", standby(:discharge, 2, 7)),
+  ])
+  expect_refusal(book.cancel("in"), 2, :min_energy, -3, ["up"])
+  expect book.commitments.size == 3
+  expect book.cancel("up") is :accepted
+  expect book.cancel("in") is :accepted
+  expect book.commitments.keys() == ["out"]
+}
+
+test "a discharge can't be canceled while a later promise needs its room" {
+  var book = book_with(lossless, [
+    ("out", firm(:discharge, 0, 5)),
+    ("in", firm(:charge, 1, 6)),
+    ("down", standby(:charge, 2, 7)),
+  ])
+  expect_refusal(book.cancel("out"), 2, :max_energy, 23, ["down"])
+}
+
+test "a cancellation can break a power limit in its own slot" {
+  var book = book_with(lossless, [("in", firm(:charge, 0, 4)), ("up", standby(:discharge, 0, 14))])
+  expect_refusal(book.cancel("in"), 0, :max_discharge, 14, ["up"])
+}
+
+test "a cancellation frees its id and its energy" {
+  var book = book_with(lossless, [("a", standby(:discharge, 0, 10))])
+  expect book.cancel("a") is :accepted
+  expect book.cancel("a") fails :unknown_id
+  expect book.propose("a", firm(:discharge, 5, 10)) is :accepted
+}
