@@ -1,0 +1,207 @@
+// Compares the book with a model that tries every pattern of calls in whole megawatts, partial ones
+// too. The model is written from the spec, and does its own arithmetic in ordinary fractions.
+import ./battery { Battery, Efficiency, Limit, MegawattHours, Megawatts }
+import ./book { Book, Refusal }
+import ./commitments { Commitment, Direction, Kind }
+
+const slots = 3
+
+type Small = Int where 0 <= it <= 3
+type EarlySlot = Int where 0 <= it < slots
+
+table Loss | efficiency: Efficiency | kept: Int | out_of: Int {
+  nothing  | 1                      | 1         | 1
+  slight   | 0.9                    | 9         | 10
+  quarter  | 0.75                   | 3         | 4
+  half     | 0.5                    | 1         | 2
+}
+
+// Everything is in whole MW and MWh, so that limits are often met exactly.
+data World {
+  has_half_hours: Bool,
+  floor: Small,
+  spare: Small,
+  room: Small,
+  max_charge: Small,
+  max_discharge: Small,
+  going_in: Loss,
+  coming_out: Loss,
+}
+
+type Id = a | b | c | d | e
+data Promise { kind: Kind, direction: Direction, slot: EarlySlot, megawatts: Small }
+type Step = propose(Id, Promise) | cancel(Id)
+
+data Ratio { top: Int, bottom: Int }
+
+// What the battery does in one slot.
+data Outcome { power: Int, stored: Ratio }
+
+fn replay(world: World, promises: Map<Text, Promise>, calls: Map<Text, Int>) -> List<Outcome> {
+  slots_per_hour = if world.has_half_hours { 2 } else { 1 }
+  var stored = Ratio { top: world.floor + world.spare, bottom: 1 }, outcomes = List<Outcome>()
+  for slot in 0..slots {
+    var power = 0
+    for id, promise in promises {
+      if promise.slot != slot { continue }
+      amount = if promise.kind == :firm { promise.megawatts } else { calls.get(id) else 0 }
+      power += if promise.direction == :charge { amount } else { -amount }
+    }
+
+    (top, bottom) = if power > 0 {
+      (power * world.going_in.kept, slots_per_hour * world.going_in.out_of)
+    } else {
+      (power * world.coming_out.out_of, slots_per_hour * world.coming_out.kept)
+    }
+
+    stored = Ratio {
+      top: stored.top * bottom + top * stored.bottom,
+      bottom: stored.bottom * bottom,
+    }
+
+    outcomes.push(Outcome { power, stored })
+  }
+
+  outcomes
+}
+
+// Returns the value that breaks this limit, or none if the limit is kept.
+fn excess(world: World, outcome: Outcome, limit: Limit) -> Ratio? {
+  Outcome { power, stored } = outcome
+  match limit {
+    :max_charge if power > world.max_charge => Ratio { top: power, bottom: 1 }
+    :max_discharge if -power > world.max_discharge => Ratio { top: -power, bottom: 1 }
+    :max_energy if stored.top > (world.floor + world.spare + world.room) * stored.bottom => stored
+    :min_energy if stored.top < world.floor * stored.bottom => stored
+    else => none
+  }
+}
+
+fn every_pattern(promises: Map<Text, Promise>) -> List<Map<Text, Int>> {
+  var patterns: List<Map<Text, Int>> = [Map()]
+  for id, promise in promises {
+    if promise.kind == :firm { continue }
+    for pattern in copy patterns {
+      for amount in 1..=promise.megawatts {
+        var called = pattern
+        called[id] = amount
+        patterns.push(called)
+      }
+    }
+  }
+
+  patterns
+}
+
+fn first_unsafe_slot(world: World, promises: Map<Text, Promise>) -> Int? {
+  every_pattern(promises)
+    .filter_map(calls => replay(world, promises, calls).find_where(outcome => {
+      Limit.all.any(limit => excess(world, outcome, limit) is not none)
+    }))
+    .min()
+}
+
+fn expect_real(refusal: Refusal, world: World, promises: Map<Text, Promise>) {
+  var calls = Map<Text, Int>()
+  for id, call in refusal.calls {
+    promise = promises[id]
+    expect (promise.kind, promise.direction, promise.slot) == (:standby, call.direction, call.slot)
+    expect call.power == promise.commitment().power
+    calls[id] = promise.megawatts
+  }
+
+  breach = refusal.breach
+  outcome = replay(world, promises, calls)[breach.slot]
+  value = excess(world, outcome, breach.limit) else panic("the calls don't break that limit")
+  expect breach.reached.numerator * value.bottom == breach.reached.denominator * value.top
+}
+
+fn World.battery(self) -> Battery {
+  Battery {
+    slot_seconds: if @has_half_hours { 1800 } else { 3600 },
+    start_mwh: MegawattHours(@floor + @spare),
+    min_mwh: MegawattHours(@floor),
+    max_mwh: MegawattHours(@floor + @spare + @room),
+    max_charge_mw: Megawatts(@max_charge),
+    max_discharge_mw: Megawatts(@max_discharge),
+    charge_efficiency: @going_in.efficiency,
+    discharge_efficiency: @coming_out.efficiency,
+  }
+}
+
+fn Promise.commitment(self) -> Commitment {
+  Commitment { kind: @kind, direction: @direction, slot: @slot, power: Megawatts(@megawatts) }
+}
+
+fn expect_agreement(world: World, steps: [Step]) {
+  var book = Book.new(world.battery()), promises = Map<Text, Promise>()
+  for step in steps {
+    var wanted = promises
+    verdict = match step {
+      :propose(id, promise) => {
+        if wanted.put(id.name, promise) is not none {
+          expect book.propose(id.name, promise.commitment()) fails :id_in_use
+          continue
+        }
+
+        book.propose(id.name, promise.commitment())
+      }
+      :cancel(id) => {
+        if wanted.swap_remove(id.name) is none {
+          expect book.cancel(id.name) fails :unknown_id
+          continue
+        }
+
+        book.cancel(id.name)
+      }
+    }
+
+    match verdict {
+      :accepted => {
+        expect first_unsafe_slot(world, wanted) is none
+        promises = wanted
+      }
+      :refused(refusal) => {
+        expect first_unsafe_slot(world, wanted) == refusal.breach.slot
+        expect_real(refusal, world, wanted)
+      }
+    }
+
+    expect book.commitments
+      == Map.of_pairs(promises.map((id, promise) => (id, promise.commitment())))
+  }
+}
+
+test "the book agrees with trying every pattern of calls" (world: World, steps: List<Step>) {
+  expect_agreement(world, steps)
+}
+
+// Generated steps seldom build one promise on another and then cancel the first, so this tries
+// every such pair.
+test "the book agrees on canceling the first of any two promises" {
+  world = World {
+    has_half_hours: false,
+    floor: 1,
+    spare: 2,
+    room: 1,
+    max_charge: 2,
+    max_discharge: 2,
+    going_in: :half,
+    coming_out: :quarter,
+  }
+
+  var promises = List<Promise>()
+  for kind in Kind.all {
+    for direction in Direction.all {
+      for slot in 0..slots {
+        for megawatts in 0..=3 { promises.push(Promise { kind, direction, slot, megawatts }) }
+      }
+    }
+  }
+
+  for first in promises {
+    for second in promises {
+      expect_agreement(world, [:propose(:a, first), :propose(:b, second), :cancel(:a)])
+    }
+  }
+}
