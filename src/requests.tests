@@ -1,0 +1,40 @@
+test "requests are read with their line numbers" {
+  proposal = Commitment { kind: :standby, direction: :discharge, slot: 18, power: 2.5 }
+  expect parse("# Monday\r\n\n  propose  a\tstandby discharge 18 2.5\r\ncancel a") == [
+    Request { line_number: 3, id: "a", action: :propose(proposal) },
+    Request { line_number: 4, id: "a", action: :cancel },
+  ]
+}
+
+test "an empty file has no requests" { expect parse("").is_empty() }
+
+test "a bad line is named, and no number is rounded to fit" {
+  cases: List<(Str, Problem)> = [
+    ("sell a", :bad_form),
+    ("cancel", :bad_form),
+    ("propose a firm charge 1 2 MW", :bad_form),
+    ("propose a maybe charge 1 2", :bad_kind),
+    ("propose a firm up 1 2", :bad_direction),
+    ("propose a firm charge -1 2", :bad_slot),
+    ("propose a firm charge 1.5 2", :bad_slot),
+    ("propose a firm charge 9223372036854775808 2", :bad_slot),
+    ("propose a firm charge 1 -2", :bad_power),
+    ("propose a firm charge 1 0.0000001", :bad_power),
+    ("propose a firm charge 1 1000000000.000001", :bad_power),
+    ("propose a firm charge 1 NaN", :bad_power),
+  ]
+  for (line, expected) in cases {
+    _ = parse("cancel a\n{line}") catch e {
+      expect e == BadLine { line_number: 2, problem: expected }
+      continue
+    }
+
+    panic("a bad line was read")
+  }
+}
+
+test "any commitment reads back" (proposal: Commitment) {
+  Commitment { kind, direction, slot, power } = proposal
+  expect parse("propose a {kind.name} {direction.name} {slot} {power}")[0].action
+    == :propose(proposal)
+}
