@@ -1,0 +1,78 @@
+// Puts verdicts into words.
+
+must only panic explicitly
+
+import printf
+import ./battery { Battery, Fraction }
+import ./book { Mistake, Refusal, Verdict }
+import ./requests { Request }
+
+pub fn verdict_text(request: Request, verdict: Verdict, battery: Battery) -> Text {
+  match verdict {
+    :accepted => "{heading(request)}: accepted\n"
+    :refused(refusal) => {
+      "{heading(request)}: refused: {breach_text(refusal, battery)}\n{calls_text(refusal)}"
+    }
+  }
+}
+
+pub fn mistake_text(request: Request, mistake: Mistake) -> Text {
+  reason = match mistake {
+    :id_in_use => "a commitment already has that id"
+    :unknown_id => "no commitment has that id"
+  }
+
+  "{heading(request)}: error: {reason}\n"
+}
+
+fn heading(request: Request) -> Text {
+  verb = match request.action {
+    :propose(_) => "propose"
+    :cancel => "cancel"
+  }
+
+  "line {request.line_number}: {verb} {printf.replace_control_chars(request.id)}"
+}
+
+fn breach_text(refusal: Refusal, battery: Battery) -> Text {
+  breach = refusal.breach
+
+  // Rounding goes away from the limit, so that the smallest breach still shows as one.
+  amount = amount_text(breach.reached, if breach.limit == :min_energy { :floor } else { :ceiling })
+  (outcome, limit) = match breach.limit {
+    :max_charge => ("charge at {amount} MW, above", "{battery.max_charge_mw} MW")
+    :max_discharge => ("discharge at {amount} MW, above", "{battery.max_discharge_mw} MW")
+    :max_energy => ("end with {amount} MWh, above", "{battery.max_mwh} MWh")
+    :min_energy => ("end with {amount} MWh, below", "{battery.min_mwh} MWh")
+  }
+
+  "slot {breach.slot} would {outcome} the limit of {limit.without_trailing_zeros()}"
+}
+
+fn calls_text(refusal: Refusal) -> Text {
+  if refusal.calls.is_empty() { return "  with no standby called\n" }
+
+  var text = ""
+  for entry in refusal.calls.entry_list().sorted_by(entry => (entry.value.slot, entry.key[..])) {
+    call = entry.value
+    id = printf.replace_control_chars(entry.key)
+    power = call.power.text().without_trailing_zeros()
+    text.add("  if {id} is called to {call.direction.name} {power} MW in slot {call.slot}\n")
+  }
+
+  text
+}
+
+// Writes up to six decimal places, and says "about" if there were more.
+fn amount_text(amount: Fraction, rounding: Round) -> Text {
+  rounded = millionths(amount, rounding)
+  is_exact = millionths(amount, :floor) == millionths(amount, :ceiling)
+  sign = if rounded < 0 { "-" } else { "" }
+  digits = "{(rounded / 1_000_000).abs()}.{Int(rounded % 1_000_000).abs().zero_pad(6)}"
+  "{if is_exact { "" } else { "about " }}{sign}{digits.without_trailing_zeros()}"
+}
+
+fn millionths(amount: Fraction, rounding: Round) -> i128 {
+  amount.numerator.mul_div(1_000_000, amount.denominator, rounding)
+    else panic("one slot moves less than 10^21 MWh")
+}
