@@ -2,6 +2,8 @@
 
 must only panic explicitly
 
+import json { Json }
+
 pub type Megawatts = Decimal(6)
 pub type MegawattHours = Decimal(6)
 pub type Share = Decimal(6)
@@ -25,6 +27,8 @@ pub data Battery {
   charge_efficiency: Efficiency,
   discharge_efficiency: Efficiency,
 } where min_mwh <= start_mwh <= max_mwh, "start_mwh must be from min_mwh to max_mwh"
+
+pub Battery is Json
 
 // Net power, which is positive when charging. There's room for a full slot and one more proposal.
 pub type Watts = Int where -2_000_000_000_000_000 <= it <= 2_000_000_000_000_000

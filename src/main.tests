@@ -1,0 +1,73 @@
+// These tests run the real main on a simulated machine.
+import server/scenarios { CommandResult, run_command, write_file }
+
+const battery_json: Str = embed "../example/battery.json"
+const example_requests: Str = embed "../example/requests.txt"
+
+fn with_tool(scene: fn()) {
+  scenarios.run(main, autostart: false, files: [("battery", battery_json)], scene)
+}
+
+fn rejected(message: Str) -> CommandResult {
+  CommandResult { exit_code: 2, stderr: "envelope: {message}\n" }
+}
+
+test "the example is decided, and a refusal isn't an error" with scenarios {
+  expected = """
+    line 2: propose night: accepted
+    line 3: propose peak: accepted
+    line 6: propose morning: refused: slot 18 would end with 1.5 MWh, below the limit of 2 MWh
+      if peak is called to discharge 10 MW in slot 18
+    line 7: propose morning: accepted
+    line 10: cancel night: refused: slot 18 would end with -7 MWh, below the limit of 2 MWh
+      if peak is called to discharge 10 MW in slot 18
+    line 11: cancel peak: accepted
+    line 12: cancel night: accepted
+
+    """
+  with_tool(() => {
+    write_file("requests", example_requests)
+    expect run_command("battery requests") == CommandResult { stdout: expected }
+    expect run_command("battery", input: example_requests) == CommandResult { stdout: expected }
+  })
+}
+
+test "a wrong id is reported, and the rest is still decided" with scenarios {
+  input = "cancel a\npropose a firm charge 0 1\npropose a firm charge 1 1\ncancel a\n"
+  expected = """
+    line 1: cancel a: error: no commitment has that id
+    line 2: propose a: accepted
+    line 3: propose a: error: a commitment already has that id
+    line 4: cancel a: accepted
+
+    """
+  with_tool(() => {
+    expect run_command("battery", input: input) == CommandResult { exit_code: 1, stdout: expected }
+  })
+}
+
+test "nothing is decided unless all the requests can be read" with scenarios {
+  with_tool(() => {
+    expect run_command("battery", input: "propose a firm charge 0 1\npropose b firm up 0 1")
+      == rejected("line 2: the direction must be charge or discharge")
+    expect run_command("battery missing") == rejected(`"missing": no such file or folder`)
+    write_file("binary", [0xff])
+    expect run_command("battery binary") == rejected("the requests aren't UTF-8")
+  })
+}
+
+test "an impossible battery is rejected" with scenarios {
+  (from, to, message) = each(
+    (`"start_mwh": 10`, `"start_mwh": 1`, "start_mwh must be from min_mwh to max_mwh"),
+    (`"start_mwh": 10`, `"start_mwh": 21`, "start_mwh must be from min_mwh to max_mwh"),
+    ("0.8", "0", `"discharge_efficiency": must be more than 0 and at most 1`),
+    ("0.9", "1.1", `"charge_efficiency": must be more than 0 and at most 1`),
+    ("0.9", "0.9486833", `"charge_efficiency": must have at most 6 digits after the point`),
+    ("3600", "0", `"slot_seconds": must be 1 to 1000000000`),
+    ("max_mwh", "max_kwh", "line 5: max_kwh isn't allowed here. Did you mean max_mwh?"),
+  )
+  with_tool(() => {
+    write_file("bad", battery_json.replace(from, to))
+    expect run_command("bad") == rejected("battery: {message}")
+  })
+}

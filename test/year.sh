@@ -1,0 +1,32 @@
+#!/bin/sh
+# Runs a year of quarter-hours through the built program, $PROGRAM, in an empty folder. Losses are
+# made up exactly, so any rounding would add up and change one of the last verdicts.
+set -eu
+
+cat > battery.json <<END
+{
+  "slot_seconds": 900, "start_mwh": 8.76, "min_mwh": 0, "max_mwh": 100,
+  "max_charge_mw": 50, "max_discharge_mw": 50,
+  "charge_efficiency": 0.9, "discharge_efficiency": 0.7
+}
+END
+
+# Each pair of slots stores 0.225 MWh and takes it out again. Its standby may take 0.0005 MWh more,
+# and the year's 17,520 standbys may take just the 8.76 MWh that the battery starts with.
+awk 'BEGIN {
+  for (slot = 0; slot < 35040; slot += 2) {
+    print "propose in" slot " firm charge " slot " 1"
+    print "propose out" slot " firm discharge " slot + 1 " 0.63"
+    print "propose reserve" slot " standby discharge " slot + 1 " 0.0014"
+  }
+  print "propose watt firm discharge 1 0.000001"
+  print "cancel reserve0"
+  print "propose watt firm discharge 1 0.000001"
+}' > requests.txt
+
+"$PROGRAM" battery.json requests.txt > out
+
+refusal='line 52561: propose watt: refused: slot 35039 would end with about -0.000001 MWh,'
+test "$(grep refused out)" = "$refusal below the limit of 0 MWh"
+test "$(grep -c ': accepted$' out)" = 52562
+test "$(grep -c '^  if reserve.* is called to discharge 0.0014 MW' out)" = 17520
