@@ -6,7 +6,7 @@
 
 must only panic explicitly
 
-import ./battery { Battery, Fraction, Limit, Watts, megawatts }
+import ./battery { Battery, Fraction, Limit, Watts, megawatts, more_power_never_stores_less }
 
 // Slots are numbered from 0, and the battery has its starting energy when slot 0 begins.
 pub type Slot = Int where it >= 0
@@ -22,15 +22,29 @@ pub data Breach {
 
 // Only slots that may see power are kept, so a distant slot costs no more than a near one.
 pub type Envelope { swings: List<Swing> = [] }
+  claim every i in 0..@swings.size, j in 0..i { @swings[j].slot < @swings[i].slot }
 
-pub fn Envelope.new() -> Envelope { Envelope {} }
+pub fn Envelope.new() -> Envelope {
+  claim every slot: Int { result.low(slot) == 0 and result.high(slot) == 0 }
+
+  Envelope {}
+}
 
 pub fn Envelope.get(self, slot: Slot) -> Swing {
+  claim result.slot == slot and result.low == @low(slot) and result.high == @high(slot)
+
   if @swings.get(@position(slot)) is some(swing) and swing.slot == slot { return swing }
   Swing { slot, low: 0, high: 0 }
 }
 
 pub fn Envelope.set(edit self, swing: Swing) {
+  claim @low(swing.slot) == swing.low and @high(swing.slot) == swing.high
+  claim every other: Int {
+    if other != swing.slot {
+      @low(other) == (old self).low(other) and @high(other) == (old self).high(other)
+    }
+  }
+
   at = @position(swing.slot)
   is_idle = swing.low == 0 and swing.high == 0
   if at < @swings.size and @swings[at].slot == swing.slot {
@@ -47,10 +61,32 @@ fn Envelope.position(self, slot: Slot) -> Int {
 
 // Returns a breach in the earliest slot that has one.
 pub fn Envelope.first_breach(self, battery: Battery) -> Breach? {
+  claim if result is none {
+    every slot: Slot { @fits(battery, slot) }
+  }
+
+  claim if result is some(breach) { @shows(battery, breach) }
+  claim if result is some(breach) {
+    every slot in 0..breach.slot { @fits(battery, slot) }
+  }
+
   floor = battery.grains(battery.min_mwh)
   ceiling = battery.grains(battery.max_mwh)
   var emptiest = battery.grains(battery.start_mwh), fullest = emptiest
-  for Swing { slot, low, high } in @swings {
+  spec var next = 0
+  for at, Swing { slot, low, high } in @swings {
+    invariant next == if at == 0 { 0 } else { @swings[at - 1].slot + 1 }
+    invariant floor <= emptiest <= fullest <= ceiling
+    invariant emptiest == @stored(battery, :bottom, next)
+      and fullest == @stored(battery, :top, next)
+    invariant every earlier in 0..next { @fits(battery, earlier) }
+
+    proof idle_slots_fit(self, battery, next, slot)
+    proof more_power_never_stores_less(battery, low, high)
+    prove @low(slot) == low and @high(slot) == high
+    prove @stored(battery, :top, slot + 1) == fullest + battery.exact_gain(high)
+    prove @stored(battery, :bottom, slot + 1) == emptiest + battery.exact_gain(low)
+
     if high > battery.max_charge_mw.units {
       return Breach { slot, limit: :max_charge, reached: megawatts(high) }
     }
@@ -68,7 +104,85 @@ pub fn Envelope.first_breach(self, battery: Battery) -> Breach? {
     if emptiest < floor {
       return Breach { slot, limit: :min_energy, reached: battery.megawatt_hours(emptiest) }
     }
+
+    prove @fits(battery, slot)
+    spec next = slot + 1
+  }
+
+  prove every slot: Slot {
+    if slot >= next { @fits(battery, slot) }
+  } by {
+    if slot >= next { idle_slots_fit(self, battery, next, slot + 1) }
   }
 
   none
+}
+
+// The rest of this file defines the words that the claims use.
+
+pub spec type Edge = bottom | top
+
+pub spec fn Envelope.low(self, slot: Int) -> Int {
+  @swings.sum(swing => if swing.slot == slot { swing.low } else { 0 })
+}
+
+pub spec fn Envelope.high(self, slot: Int) -> Int {
+  @swings.sum(swing => if swing.slot == slot { swing.high } else { 0 })
+}
+
+pub spec fn Envelope.power(self, edge: Edge, slot: Int) -> Int {
+  if edge == :top { @high(slot) } else { @low(slot) }
+}
+
+// Returns the grains stored as this slot begins, if every slot runs at one edge of its range.
+pub spec fn Envelope.stored(self, battery: Battery, edge: Edge, slot: Int) -> Int {
+  if slot <= 0 {
+    return battery.start_mwh.units * battery.grains_per_watt_hour()
+  }
+
+  @stored(battery, edge, slot - 1) + battery.exact_gain(@power(edge, slot - 1))
+}
+
+pub spec fn edge_toward(limit: Limit) -> Edge {
+  if limit is :max_charge | :max_energy { :top } else { :bottom }
+}
+
+pub spec fn Envelope.breaks(self, battery: Battery, limit: Limit, slot: Int) -> Bool {
+  edge = edge_toward(limit)
+  battery.is_broken(limit, @power(edge, slot), @stored(battery, edge, slot + 1))
+}
+
+pub spec fn Envelope.fits(self, battery: Battery, slot: Int) -> Bool {
+  not @breaks(battery, :max_charge, slot)
+    and not @breaks(battery, :max_discharge, slot)
+    and not @breaks(battery, :max_energy, slot)
+    and not @breaks(battery, :min_energy, slot)
+}
+
+pub spec fn Envelope.shows(self, battery: Battery, breach: Breach) -> Bool {
+  edge = edge_toward(breach.limit)
+  watts = @power(edge, breach.slot)
+  grains = @stored(battery, edge, breach.slot + 1)
+  battery.is_broken(breach.limit, watts, grains)
+    and battery.is_reading(breach.reached, breach.limit, watts, grains)
+}
+
+// Across slots that aren't in the list, the battery keeps its energy, and so stays within its
+// limits.
+proof fn idle_slots_fit(envelope: Envelope, battery: Battery, from: Int, to: Int) {
+  require 0 <= from <= to
+  require every swing in envelope.swings { swing.slot < from or swing.slot >= to }
+  require not battery.is_broken(:max_energy, 0, envelope.stored(battery, :top, from))
+  require not battery.is_broken(:min_energy, 0, envelope.stored(battery, :bottom, from))
+  decreases to - from
+
+  claim envelope.stored(battery, :top, to) == envelope.stored(battery, :top, from)
+  claim envelope.stored(battery, :bottom, to) == envelope.stored(battery, :bottom, from)
+  claim every slot in from..to { envelope.fits(battery, slot) }
+
+  if from < to {
+    idle_slots_fit(envelope, battery, from, to - 1)
+    prove envelope.low(to - 1) == 0 and envelope.high(to - 1) == 0
+    prove envelope.fits(battery, to - 1)
+  }
 }
