@@ -2,15 +2,22 @@
 
 must only panic explicitly
 
-import ./battery { Battery }
+part proofs/book
+
+import ./battery { Battery, Limit, more_power_never_stores_less }
 import ./commitments { Calls, Commitment }
-import ./envelope { Breach, Envelope, Swing }
+import ./envelope { Breach, Edge, Envelope, Slot, Swing }
+import ./safety { breaks, is_safe, may_be_called, net_watts, stored, watts_in }
 
 pub type Book {
   pub readonly battery: Battery,
   pub readonly commitments: Map<Text, Commitment>,  // They're found by id.
   envelope: Envelope,
 }
+  // Whichever standbys are called, no limit is broken in any slot.
+  claim is_safe(@battery, @commitments)
+  claim is_envelope_of(@envelope, @commitments)
+  claim every slot: Slot { @envelope.fits(@battery, slot) }
 
 pub type Verdict = accepted | refused(Refusal)
 
@@ -22,7 +29,13 @@ pub data Refusal { breach: Breach, calls: Calls }
 pub type Mistake = id_in_use | unknown_id
 
 pub fn Book.new(battery: Battery) -> Book {
-  Book { battery, commitments: Map(), envelope: Envelope.new() }
+  claim result.battery == battery and result.commitments.is_empty()
+
+  envelope = Envelope.new()
+  commitments = Map<Text, Commitment>()
+  proof empty_envelope_fits(battery, envelope)
+  proof fitting_is_safe(battery, commitments, envelope)
+  Book { battery, commitments, envelope }
 }
 
 // Adds the commitment, unless some pattern of calls could then break a limit.
@@ -31,6 +44,7 @@ pub fn Book.propose(edit self, id: Str, proposal: Commitment) -> Verdict fails M
 
   (low, high) = proposal.range()
   swing = @envelope.get(proposal.slot)
+  prove @envelope.fits(@battery, proposal.slot)
   var trial = @envelope
   trial.set(Swing { ..swing, low: swing.low + low, high: swing.high + high })
   if trial.first_breach(@battery) is some(breach) {
@@ -41,6 +55,8 @@ pub fn Book.propose(edit self, id: Str, proposal: Commitment) -> Verdict fails M
 
   @commitments[id] = proposal
   @envelope = trial
+  prove is_envelope_of(@envelope, @commitments)
+  proof fitting_is_safe(@battery, @commitments, @envelope)
   :accepted
 }
 
@@ -50,6 +66,8 @@ pub fn Book.cancel(edit self, id: Str) -> Verdict fails Mistake {
 
   (low, high) = commitment.range()
   swing = @envelope.get(commitment.slot)
+  prove @envelope.fits(@battery, commitment.slot)
+  proof range_covers(@commitments, id, commitment)
   var trial = @envelope
   trial.set(Swing { ..swing, low: swing.low - low, high: swing.high - high })
   if trial.first_breach(@battery) is some(breach) {
@@ -59,6 +77,8 @@ pub fn Book.cancel(edit self, id: Str) -> Verdict fails Mistake {
 
   _ = @commitments.swap_remove(id)
   @envelope = trial
+  prove is_envelope_of(@envelope, @commitments)
+  proof fitting_is_safe(@battery, @commitments, @envelope)
   :accepted
 }
 

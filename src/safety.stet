@@ -1,0 +1,63 @@
+// What it means for commitments to be safe. The book's claims are stated in these words, which
+// follow the battery through each slot under any pattern of calls. None of this is compiled.
+
+import ./battery { Battery, Limit }
+import ./commitments { Call, Calls, Commitment }
+import ./envelope { Breach, Slot }
+
+pub spec fn is_safe(battery: Battery, commitments: Map<Text, Commitment>) -> Bool {
+  every calls: Calls, slot: Slot, limit: Limit {
+    if may_be_called(commitments, calls) { not breaks(battery, commitments, calls, slot, limit) }
+  }
+}
+
+// Each call has to be on a standby, in its slot and direction, and for no more than its power.
+pub spec fn may_be_called(commitments: Map<Text, Commitment>, calls: Calls) -> Bool {
+  every id, call in calls {
+    commitments.get(id) is some(commitment)
+      and commitment.kind == :standby
+      and call.slot == commitment.slot
+      and call.direction == commitment.direction
+      and call.power <= commitment.power
+  }
+}
+
+pub spec fn breaks(
+  battery: Battery,
+  commitments: Map<Text, Commitment>,
+  calls: Calls,
+  slot: Int,
+  limit: Limit,
+) -> Bool {
+  watts = net_watts(commitments, calls, slot)
+  battery.is_broken(limit, watts, stored(battery, commitments, calls, slot + 1))
+}
+
+// Returns the grains that are stored as this slot begins.
+pub spec fn stored(
+  battery: Battery,
+  commitments: Map<Text, Commitment>,
+  calls: Calls,
+  slot: Int,
+) -> Int {
+  if slot <= 0 {
+    return battery.start_mwh.units * battery.grains_per_watt_hour()
+  }
+
+  stored(battery, commitments, calls, slot - 1)
+    + battery.exact_gain(net_watts(commitments, calls, slot - 1))
+}
+
+pub spec fn net_watts(commitments: Map<Text, Commitment>, calls: Calls, slot: Int) -> Int {
+  commitments.entry_list().sum(entry => watts_in(slot, entry.value, calls.get(entry.key)))
+}
+
+pub spec fn watts_in(slot: Int, commitment: Commitment, call: Call?) -> Int {
+  if commitment.slot != slot { return 0 }
+  watts = match commitment.kind {
+    :firm => commitment.power.units
+    :standby => if call is some(made) { made.power.units } else { 0 }
+  }
+
+  if commitment.direction == :charge { watts } else { -watts }
+}
