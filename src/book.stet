@@ -5,9 +5,11 @@ must only panic explicitly
 part proofs/book
 
 import ./battery { Battery, Limit, more_power_never_stores_less }
-import ./commitments { Calls, Commitment }
-import ./envelope { Breach, Edge, Envelope, Slot, Swing }
-import ./safety { breaks, is_safe, may_be_called, net_watts, stored, watts_in }
+import ./commitments { Call, Calls, Commitment }
+import ./envelope { Breach, Edge, Envelope, Slot, Swing, edge_toward }
+import ./safety {
+  Commitments, breaks, is_evidence, is_safe, may_be_called, net_watts, stored, watts_in,
+}
 
 pub type Book {
   pub readonly battery: Battery,
@@ -15,8 +17,8 @@ pub type Book {
   envelope: Envelope,
 }
   // Whichever standbys are called, no limit is broken in any slot.
-  claim is_safe(@battery, @commitments)
-  claim is_envelope_of(@envelope, @commitments)
+  claim is_safe(@battery, SpecMap.of(@commitments))
+  claim is_envelope_of(@envelope, SpecMap.of(@commitments))
   claim every slot: Slot { @envelope.fits(@battery, slot) }
 
 pub type Verdict = accepted | refused(Refusal)
@@ -34,12 +36,17 @@ pub fn Book.new(battery: Battery) -> Book {
   envelope = Envelope.new()
   commitments = Map<Text, Commitment>()
   proof empty_envelope_fits(battery, envelope)
-  proof fitting_is_safe(battery, commitments, envelope)
+  proof fitting_is_safe(battery, SpecMap.of(commitments), envelope)
   Book { battery, commitments, envelope }
 }
 
 // Adds the commitment, unless some pattern of calls could then break a limit.
 pub fn Book.propose(edit self, id: Str, proposal: Commitment) -> Verdict fails Mistake {
+  spec wanted = SpecMap.of(old @commitments).with_entry(id, proposal)
+
+  claim fails == (old @commitments).has(id)
+  claim if succeeds { @is_outcome(old self, wanted, result) } else { identical(self, old self) }
+
   if @commitments.has(id) { fail :id_in_use }
 
   (low, high) = proposal.range()
@@ -47,43 +54,72 @@ pub fn Book.propose(edit self, id: Str, proposal: Commitment) -> Verdict fails M
   prove @envelope.fits(@battery, proposal.slot)
   var trial = @envelope
   trial.set(Swing { ..swing, low: swing.low + low, high: swing.high + high })
+  prove is_envelope_of(trial, wanted)
   if trial.first_breach(@battery) is some(breach) {
     var calls = calls_toward(breach, @commitments)
     if can_worsen(proposal, breach) { calls[id] = proposal.full_call() }
+    proof worst_calls_are_evidence(@battery, wanted, trial, calls, breach)
     return :refused(Refusal { breach, calls })
   }
 
   @commitments[id] = proposal
   @envelope = trial
-  prove is_envelope_of(@envelope, @commitments)
-  proof fitting_is_safe(@battery, @commitments, @envelope)
+  prove is_envelope_of(@envelope, SpecMap.of(@commitments))
+  proof fitting_is_safe(@battery, SpecMap.of(@commitments), @envelope)
   :accepted
 }
 
 // Removes the commitment, unless some pattern of calls could then break a limit.
 pub fn Book.cancel(edit self, id: Str) -> Verdict fails Mistake {
+  spec wanted = SpecMap.of(old @commitments).without(id)
+
+  claim fails == not (old @commitments).has(id)
+  claim if succeeds { @is_outcome(old self, wanted, result) } else { identical(self, old self) }
+
+  // An operator can always withdraw a standby.
+  claim if (old @commitments).get(id) is some(held) and held.kind == :standby {
+    succeeds and result is :accepted
+  }
+
   commitment = @commitments.get(id) else fail :unknown_id
 
   (low, high) = commitment.range()
   swing = @envelope.get(commitment.slot)
   prove @envelope.fits(@battery, commitment.slot)
-  proof range_covers(@commitments, id, commitment)
+  proof range_covers(SpecMap.of(@commitments), id, commitment)
   var trial = @envelope
   trial.set(Swing { ..swing, low: swing.low - low, high: swing.high - high })
+  prove is_envelope_of(trial, wanted)
   if trial.first_breach(@battery) is some(breach) {
     // Only a firm commitment can be needed by others, so this one isn't among the calls.
-    return :refused(Refusal { breach, calls: calls_toward(breach, @commitments) })
+    prove commitment.kind == :firm by { narrower_fits(@battery, @envelope, trial, breach) }
+    calls = calls_toward(breach, @commitments)
+    proof worst_calls_are_evidence(@battery, wanted, trial, calls, breach)
+    return :refused(Refusal { breach, calls })
   }
 
   _ = @commitments.swap_remove(id)
   @envelope = trial
-  prove is_envelope_of(@envelope, @commitments)
-  proof fitting_is_safe(@battery, @commitments, @envelope)
+  prove is_envelope_of(@envelope, SpecMap.of(@commitments))
+  proof fitting_is_safe(@battery, SpecMap.of(@commitments), @envelope)
   :accepted
+}
+
+// Returns true if this book and verdict are the right answer to asking the earlier book to hold the
+// wanted commitments.
+spec fn Book.is_outcome(self, earlier: Book, wanted: Commitments, verdict: Verdict) -> Bool {
+  match verdict {
+    :accepted => @battery == earlier.battery and SpecMap.of(@commitments) == wanted
+    :refused(refusal) => identical(self, earlier)
+      and not is_safe(@battery, wanted)
+      and is_evidence(@battery, wanted, refusal.calls, refusal.breach)
+  }
 }
 
 // Calls in full every standby that can make the breach worse.
 fn calls_toward(breach: Breach, commitments: Map<Text, Commitment>) -> Calls {
+  claim are_worst_calls(result, SpecMap.of(commitments), breach)
+
   var calls = Calls()
   for id, commitment in commitments {
     if can_worsen(commitment, breach) { calls[id] = commitment.full_call() }

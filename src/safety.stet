@@ -5,14 +5,17 @@ import ./battery { Battery, Limit }
 import ./commitments { Call, Calls, Commitment }
 import ./envelope { Breach, Slot }
 
-pub spec fn is_safe(battery: Battery, commitments: Map<Text, Commitment>) -> Bool {
+// Commitments by id, which may be a book's, or those that it would hold after a change.
+pub type Commitments = SpecMap<Text, Commitment>
+
+pub spec fn is_safe(battery: Battery, commitments: Commitments) -> Bool {
   every calls: Calls, slot: Slot, limit: Limit {
     if may_be_called(commitments, calls) { not breaks(battery, commitments, calls, slot, limit) }
   }
 }
 
 // Each call has to be on a standby, in its slot and direction, and for no more than its power.
-pub spec fn may_be_called(commitments: Map<Text, Commitment>, calls: Calls) -> Bool {
+pub spec fn may_be_called(commitments: Commitments, calls: Calls) -> Bool {
   every id, call in calls {
     commitments.get(id) is some(commitment)
       and commitment.kind == :standby
@@ -24,7 +27,7 @@ pub spec fn may_be_called(commitments: Map<Text, Commitment>, calls: Calls) -> B
 
 pub spec fn breaks(
   battery: Battery,
-  commitments: Map<Text, Commitment>,
+  commitments: Commitments,
   calls: Calls,
   slot: Int,
   limit: Limit,
@@ -34,12 +37,7 @@ pub spec fn breaks(
 }
 
 // Returns the grains that are stored as this slot begins.
-pub spec fn stored(
-  battery: Battery,
-  commitments: Map<Text, Commitment>,
-  calls: Calls,
-  slot: Int,
-) -> Int {
+pub spec fn stored(battery: Battery, commitments: Commitments, calls: Calls, slot: Int) -> Int {
   if slot <= 0 {
     return battery.start_mwh.units * battery.grains_per_watt_hour()
   }
@@ -48,7 +46,7 @@ pub spec fn stored(
     + battery.exact_gain(net_watts(commitments, calls, slot - 1))
 }
 
-pub spec fn net_watts(commitments: Map<Text, Commitment>, calls: Calls, slot: Int) -> Int {
+pub spec fn net_watts(commitments: Commitments, calls: Calls, slot: Int) -> Int {
   commitments.entry_list().sum(entry => watts_in(slot, entry.value, calls.get(entry.key)))
 }
 
@@ -60,4 +58,19 @@ pub spec fn watts_in(slot: Int, commitment: Commitment, call: Call?) -> Int {
   }
 
   if commitment.direction == :charge { watts } else { -watts }
+}
+
+// Returns true if buyers may make these calls, and the calls cause just the breach that's
+// described.
+pub spec fn is_evidence(
+  battery: Battery,
+  commitments: Commitments,
+  calls: Calls,
+  breach: Breach,
+) -> Bool {
+  watts = net_watts(commitments, calls, breach.slot)
+  grains = stored(battery, commitments, calls, breach.slot + 1)
+  may_be_called(commitments, calls)
+    and breaks(battery, commitments, calls, breach.slot, breach.limit)
+    and battery.is_reading(breach.reached, breach.limit, watts, grains)
 }

@@ -11,18 +11,18 @@ spec fn share(commitment: Commitment, edge: Edge, slot: Int) -> Int {
   }
 }
 
-spec fn total(commitments: Map<Text, Commitment>, edge: Edge, slot: Int) -> Int {
+spec fn total(commitments: Commitments, edge: Edge, slot: Int) -> Int {
   commitments.entry_list().sum(entry => share(entry.value, edge, slot))
 }
 
-spec fn is_envelope_of(envelope: Envelope, commitments: Map<Text, Commitment>) -> Bool {
+spec fn is_envelope_of(envelope: Envelope, commitments: Commitments) -> Bool {
   every slot: Int {
     envelope.low(slot) == total(commitments, :bottom, slot)
       and envelope.high(slot) == total(commitments, :top, slot)
   }
 }
 
-proof fn power_is_between_edges(commitments: Map<Text, Commitment>, calls: Calls, slot: Int) {
+proof fn power_is_between_edges(commitments: Commitments, calls: Calls, slot: Int) {
   require may_be_called(commitments, calls)
 
   claim total(commitments, :bottom, slot) <= net_watts(commitments, calls, slot)
@@ -37,7 +37,7 @@ proof fn power_is_between_edges(commitments: Map<Text, Commitment>, calls: Calls
 
 proof fn energy_is_between_edges(
   battery: Battery,
-  commitments: Map<Text, Commitment>,
+  commitments: Commitments,
   envelope: Envelope,
   calls: Calls,
   slot: Int,
@@ -57,7 +57,7 @@ proof fn energy_is_between_edges(
   }
 }
 
-proof fn fitting_is_safe(battery: Battery, commitments: Map<Text, Commitment>, envelope: Envelope) {
+proof fn fitting_is_safe(battery: Battery, commitments: Commitments, envelope: Envelope) {
   require is_envelope_of(envelope, commitments)
   require every slot: Slot { envelope.fits(battery, slot) }
 
@@ -75,7 +75,7 @@ proof fn fitting_is_safe(battery: Battery, commitments: Map<Text, Commitment>, e
 }
 
 // A slot's range is at least as wide as that of any one commitment in it.
-proof fn range_covers(commitments: Map<Text, Commitment>, id: Text, commitment: Commitment) {
+proof fn range_covers(commitments: Commitments, id: Text, commitment: Commitment) {
   require commitments.get(id) == commitment
 
   spec slot = commitment.slot
@@ -95,4 +95,98 @@ proof fn empty_envelope_fits(battery: Battery, envelope: Envelope) {
   spec start = battery.start_mwh.units * battery.grains_per_watt_hour()
   prove every slot: Int { envelope.stored(battery, :top, slot) == start }
   prove every slot: Int { envelope.stored(battery, :bottom, slot) == start }
+}
+
+spec fn worst_call(commitment: Commitment?, breach: Breach) -> Call? {
+  if commitment is some(found) and can_worsen(found, breach) { found.full_call() } else { none }
+}
+
+spec fn are_worst_calls(calls: Calls, commitments: Commitments, breach: Breach) -> Bool {
+  every id: Text { calls.get(id) == worst_call(commitments.get(id), breach) }
+}
+
+// The worst calls hold every slot that bears on the breach at the edge of its range.
+proof fn power_is_at_edge(commitments: Commitments, calls: Calls, breach: Breach, slot: Int) {
+  require are_worst_calls(calls, commitments, breach)
+  require slot == breach.slot or (slot < breach.slot and breach.limit is :max_energy | :min_energy)
+
+  spec edge = edge_toward(breach.limit)
+  claim net_watts(commitments, calls, slot) == total(commitments, edge, slot)
+
+  prove every entry in commitments.entry_list() {
+    watts_in(slot, entry.value, calls.get(entry.key)) == share(entry.value, edge, slot)
+  }
+}
+
+proof fn energy_is_at_edge(
+  battery: Battery,
+  commitments: Commitments,
+  envelope: Envelope,
+  calls: Calls,
+  breach: Breach,
+  slot: Int,
+) {
+  require is_envelope_of(envelope, commitments), are_worst_calls(calls, commitments, breach)
+  require breach.limit is :max_energy | :min_energy, slot <= breach.slot + 1
+  decreases slot
+
+  claim stored(battery, commitments, calls, slot)
+    == envelope.stored(battery, edge_toward(breach.limit), slot)
+
+  if slot > 0 {
+    energy_is_at_edge(battery, commitments, envelope, calls, breach, slot - 1)
+    power_is_at_edge(commitments, calls, breach, slot - 1)
+  }
+}
+
+proof fn worst_calls_are_evidence(
+  battery: Battery,
+  commitments: Commitments,
+  envelope: Envelope,
+  calls: Calls,
+  breach: Breach,
+) {
+  require is_envelope_of(envelope, commitments), envelope.shows(battery, breach)
+  require are_worst_calls(calls, commitments, breach)
+
+  claim is_evidence(battery, commitments, calls, breach)
+  claim not is_safe(battery, commitments)
+
+  power_is_at_edge(commitments, calls, breach, breach.slot)
+  if breach.limit is :max_energy | :min_energy {
+    energy_is_at_edge(battery, commitments, envelope, calls, breach, breach.slot + 1)
+  }
+
+  prove may_be_called(commitments, calls)
+  prove breaks(battery, commitments, calls, breach.slot, breach.limit)
+}
+
+spec fn is_inside(inner: Envelope, outer: Envelope) -> Bool {
+  every slot: Int {
+    outer.low(slot) <= inner.low(slot) and inner.high(slot) <= outer.high(slot)
+  }
+}
+
+proof fn narrower_stores_between(battery: Battery, outer: Envelope, inner: Envelope, slot: Int) {
+  require is_inside(inner, outer)
+  decreases slot
+
+  claim outer.stored(battery, :bottom, slot) <= inner.stored(battery, :bottom, slot)
+  claim inner.stored(battery, :top, slot) <= outer.stored(battery, :top, slot)
+
+  if slot > 0 {
+    narrower_stores_between(battery, outer, inner, slot - 1)
+    more_power_never_stores_less(battery, outer.low(slot - 1), inner.low(slot - 1))
+    more_power_never_stores_less(battery, inner.high(slot - 1), outer.high(slot - 1))
+  }
+}
+
+proof fn narrower_fits(battery: Battery, outer: Envelope, inner: Envelope, breach: Breach) {
+  require outer.fits(battery, breach.slot)
+
+  claim if is_inside(inner, outer) { not inner.shows(battery, breach) }
+
+  if is_inside(inner, outer) {
+    narrower_stores_between(battery, outer, inner, breach.slot + 1)
+  }
 }
