@@ -51,7 +51,6 @@ pub fn Book.propose(edit self, id: Str, proposal: Commitment) -> Verdict fails M
 
   (low, high) = proposal.range()
   swing = @envelope.get(proposal.slot)
-  prove @envelope.fits(@battery, proposal.slot)
   var trial = @envelope
   trial.set(Swing { ..swing, low: swing.low + low, high: swing.high + high })
   prove is_envelope_of(trial, wanted)
@@ -64,7 +63,6 @@ pub fn Book.propose(edit self, id: Str, proposal: Commitment) -> Verdict fails M
 
   @commitments[id] = proposal
   @envelope = trial
-  prove is_envelope_of(@envelope, SpecMap.of(@commitments))
   proof fitting_is_safe(@battery, SpecMap.of(@commitments), @envelope)
   :accepted
 }
@@ -85,7 +83,6 @@ pub fn Book.cancel(edit self, id: Str) -> Verdict fails Mistake {
 
   (low, high) = commitment.range()
   swing = @envelope.get(commitment.slot)
-  prove @envelope.fits(@battery, commitment.slot)
   proof range_covers(SpecMap.of(@commitments), id, commitment)
   var trial = @envelope
   trial.set(Swing { ..swing, low: swing.low - low, high: swing.high - high })

@@ -73,9 +73,9 @@ pub fn Envelope.first_breach(self, battery: Battery) -> Breach? {
   floor = battery.grains(battery.min_mwh)
   ceiling = battery.grains(battery.max_mwh)
   var emptiest = battery.grains(battery.start_mwh), fullest = emptiest
-  spec var next = 0
-  for at, Swing { slot, low, high } in @swings {
-    invariant next == if at == 0 { 0 } else { @swings[at - 1].slot + 1 }
+  spec var next = 0  // This is the first slot that hasn't been checked.
+  for Swing { slot, low, high } in @swings {
+    // Stopping at the first breach is what keeps the sums from overflowing.
     invariant floor <= emptiest <= fullest <= ceiling
     invariant emptiest == @stored(battery, :bottom, next)
       and fullest == @stored(battery, :top, next)
@@ -84,8 +84,6 @@ pub fn Envelope.first_breach(self, battery: Battery) -> Breach? {
     proof idle_slots_fit(self, battery, next, slot)
     proof more_power_never_stores_less(battery, low, high)
     prove @low(slot) == low and @high(slot) == high
-    prove @stored(battery, :top, slot + 1) == fullest + battery.exact_gain(high)
-    prove @stored(battery, :bottom, slot + 1) == emptiest + battery.exact_gain(low)
 
     if high > battery.max_charge_mw.units {
       return Breach { slot, limit: :max_charge, reached: megawatts(high) }
@@ -105,7 +103,6 @@ pub fn Envelope.first_breach(self, battery: Battery) -> Breach? {
       return Breach { slot, limit: :min_energy, reached: battery.megawatt_hours(emptiest) }
     }
 
-    prove @fits(battery, slot)
     spec next = slot + 1
   }
 
@@ -180,9 +177,5 @@ proof fn idle_slots_fit(envelope: Envelope, battery: Battery, from: Int, to: Int
   claim envelope.stored(battery, :bottom, to) == envelope.stored(battery, :bottom, from)
   claim every slot in from..to { envelope.fits(battery, slot) }
 
-  if from < to {
-    idle_slots_fit(envelope, battery, from, to - 1)
-    prove envelope.low(to - 1) == 0 and envelope.high(to - 1) == 0
-    prove envelope.fits(battery, to - 1)
-  }
+  if from < to { idle_slots_fit(envelope, battery, from, to - 1) }
 }

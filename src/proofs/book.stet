@@ -28,6 +28,7 @@ proof fn power_is_between_edges(commitments: Commitments, calls: Calls, slot: In
   claim total(commitments, :bottom, slot) <= net_watts(commitments, calls, slot)
   claim net_watts(commitments, calls, slot) <= total(commitments, :top, slot)
 
+  // It holds for each commitment, and so for their sum.
   prove every entry in commitments.entry_list() {
     share(entry.value, :bottom, slot)
       <= watts_in(slot, entry.value, calls.get(entry.key))
@@ -69,7 +70,6 @@ proof fn fitting_is_safe(battery: Battery, commitments: Commitments, envelope: E
     if may_be_called(commitments, calls) {
       power_is_between_edges(commitments, calls, slot)
       energy_is_between_edges(battery, commitments, envelope, calls, slot + 1)
-      prove envelope.fits(battery, slot)
     }
   }
 }
@@ -81,10 +81,6 @@ proof fn range_covers(commitments: Commitments, id: Text, commitment: Commitment
   spec slot = commitment.slot
   claim share(commitment, :top, slot) - share(commitment, :bottom, slot)
     <= total(commitments, :top, slot) - total(commitments, :bottom, slot)
-
-  prove commitments.entry_list()
-      .sum(entry => share(entry.value, :top, slot) - share(entry.value, :bottom, slot))
-    == total(commitments, :top, slot) - total(commitments, :bottom, slot)
 }
 
 proof fn empty_envelope_fits(battery: Battery, envelope: Envelope) {
@@ -93,8 +89,9 @@ proof fn empty_envelope_fits(battery: Battery, envelope: Envelope) {
   claim every slot: Slot { envelope.fits(battery, slot) }
 
   spec start = battery.start_mwh.units * battery.grains_per_watt_hour()
+
+  // With no commitments, the battery keeps its starting energy forever.
   prove every slot: Int { envelope.stored(battery, :top, slot) == start }
-  prove every slot: Int { envelope.stored(battery, :bottom, slot) == start }
 }
 
 spec fn worst_call(commitment: Commitment?, breach: Breach) -> Call? {
@@ -112,10 +109,6 @@ proof fn power_is_at_edge(commitments: Commitments, calls: Calls, breach: Breach
 
   spec edge = edge_toward(breach.limit)
   claim net_watts(commitments, calls, slot) == total(commitments, edge, slot)
-
-  prove every entry in commitments.entry_list() {
-    watts_in(slot, entry.value, calls.get(entry.key)) == share(entry.value, edge, slot)
-  }
 }
 
 proof fn energy_is_at_edge(
@@ -156,9 +149,6 @@ proof fn worst_calls_are_evidence(
   if breach.limit is :max_energy | :min_energy {
     energy_is_at_edge(battery, commitments, envelope, calls, breach, breach.slot + 1)
   }
-
-  prove may_be_called(commitments, calls)
-  prove breaks(battery, commitments, calls, breach.slot, breach.limit)
 }
 
 spec fn is_inside(inner: Envelope, outer: Envelope) -> Bool {
