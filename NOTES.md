@@ -19,3 +19,7 @@
 
 ## Other rules
 - A commitment for 0 MW is accepted, and takes up its id like any other.
+- Ids are compared exactly. An id is free again once it's canceled, and a refused proposal never
+  takes one. The command prints a control character in an id as U+FFFD.
+- If a slot could break several limits, the refusal names the first of charging power, discharging
+  power, maximum energy and minimum energy.
