@@ -121,6 +121,16 @@ pub spec fn Battery.is_broken(self, limit: Limit, watts: Int, grains: Int) -> Bo
   }
 }
 
+// If a slot could break several limits, a refusal names the one with the lowest rank.
+pub spec fn rank(limit: Limit) -> Int {
+  match limit {
+    :max_charge => 1
+    :max_discharge => 2
+    :max_energy => 3
+    :min_energy => 4
+  }
+}
+
 // Returns true if the amount is that slot's MW or MWh, whichever the limit is about.
 pub spec fn Battery.is_reading(
   self,

@@ -4,11 +4,11 @@ must only panic explicitly
 
 part proofs/book
 
-import ./battery { Battery, Limit, more_power_never_stores_less }
+import ./battery { Battery, Limit, more_power_never_stores_less, rank }
 import ./commitments { Call, Calls, Commitment }
 import ./envelope { Breach, Edge, Envelope, Slot, Swing, edge_toward }
 import ./safety {
-  Commitments, breaks, is_evidence, is_safe, may_be_called, net_watts, stored, watts_in,
+  Commitments, breaks, is_evidence, is_first, is_safe, may_be_called, net_watts, stored, watts_in,
 }
 
 pub type Book {
@@ -58,6 +58,7 @@ pub fn Book.propose(edit self, id: Str, proposal: Commitment) -> Verdict fails M
     var calls = calls_toward(breach, @commitments)
     if can_worsen(proposal, breach) { calls[id] = proposal.full_call() }
     proof worst_calls_are_evidence(@battery, wanted, trial, calls, breach)
+    proof nothing_breaks_sooner(@battery, wanted, trial, breach)
     return :refused(Refusal { breach, calls })
   }
 
@@ -92,6 +93,7 @@ pub fn Book.cancel(edit self, id: Str) -> Verdict fails Mistake {
     prove commitment.kind == :firm by { narrower_fits(@battery, @envelope, trial, breach) }
     calls = calls_toward(breach, @commitments)
     proof worst_calls_are_evidence(@battery, wanted, trial, calls, breach)
+    proof nothing_breaks_sooner(@battery, wanted, trial, breach)
     return :refused(Refusal { breach, calls })
   }
 
@@ -110,6 +112,7 @@ spec fn Book.is_outcome(self, earlier: Book, wanted: Commitments, verdict: Verdi
     :refused(refusal) => identical(self, earlier)
       and not is_safe(@battery, wanted)
       and is_evidence(@battery, wanted, refusal.calls, refusal.breach)
+      and is_first(@battery, wanted, refusal.breach)
   }
 }
 

@@ -6,7 +6,7 @@
 
 must only panic explicitly
 
-import ./battery { Battery, Fraction, Limit, Watts, megawatts, more_power_never_stores_less }
+import ./battery { Battery, Fraction, Limit, Watts, megawatts, more_power_never_stores_less, rank }
 
 // Slots are numbered from 0, and the battery has its starting energy when slot 0 begins.
 pub type Slot = Int where it >= 0
@@ -59,16 +59,14 @@ fn Envelope.position(self, slot: Slot) -> Int {
   @swings.partition_point(swing => swing.slot < slot)
 }
 
-// Returns a breach in the earliest slot that has one.
+// Returns a breach in the earliest slot that has one, of the limit that ranks first there.
 pub fn Envelope.first_breach(self, battery: Battery) -> Breach? {
   claim if result is none {
     every slot: Slot { @fits(battery, slot) }
   }
 
   claim if result is some(breach) { @shows(battery, breach) }
-  claim if result is some(breach) {
-    every slot in 0..breach.slot { @fits(battery, slot) }
-  }
+  claim if result is some(breach) { @fits_until(battery, breach) }
 
   floor = battery.grains(battery.min_mwh)
   ceiling = battery.grains(battery.max_mwh)
@@ -154,6 +152,12 @@ pub spec fn Envelope.fits(self, battery: Battery, slot: Int) -> Bool {
     and not @breaks(battery, :max_discharge, slot)
     and not @breaks(battery, :max_energy, slot)
     and not @breaks(battery, :min_energy, slot)
+}
+
+pub spec fn Envelope.fits_until(self, battery: Battery, breach: Breach) -> Bool {
+  (every slot in 0..breach.slot { @fits(battery, slot) }) and every limit: Limit {
+    if rank(limit) < rank(breach.limit) { not @breaks(battery, limit, breach.slot) }
+  }
 }
 
 pub spec fn Envelope.shows(self, battery: Battery, breach: Breach) -> Bool {

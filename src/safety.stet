@@ -1,7 +1,7 @@
 // What it means for commitments to be safe. The book's claims are stated in these words, which
 // follow the battery through each slot under any pattern of calls. None of this is compiled.
 
-import ./battery { Battery, Limit }
+import ./battery { Battery, Limit, rank }
 import ./commitments { Call, Calls, Commitment }
 import ./envelope { Breach, Slot }
 
@@ -73,4 +73,14 @@ pub spec fn is_evidence(
   may_be_called(commitments, calls)
     and breaks(battery, commitments, calls, breach.slot, breach.limit)
     and battery.is_reading(breach.reached, breach.limit, watts, grains)
+}
+
+// Returns true if no calls at all could break a limit in an earlier slot, or one that ranks earlier
+// in the breach's own slot.
+pub spec fn is_first(battery: Battery, commitments: Commitments, breach: Breach) -> Bool {
+  every calls: Calls, slot: Slot, limit: Limit {
+    if may_be_called(commitments, calls) and breaks(battery, commitments, calls, slot, limit) {
+      breach.slot < slot or (breach.slot == slot and rank(breach.limit) <= rank(limit))
+    }
+  }
 }

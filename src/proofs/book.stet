@@ -74,6 +74,29 @@ proof fn fitting_is_safe(battery: Battery, commitments: Commitments, envelope: E
   }
 }
 
+proof fn nothing_breaks_sooner(
+  battery: Battery,
+  commitments: Commitments,
+  envelope: Envelope,
+  breach: Breach,
+) {
+  require is_envelope_of(envelope, commitments), envelope.fits_until(battery, breach)
+
+  claim is_first(battery, commitments, breach)
+
+  // Whatever some calls can break, an edge of the envelope breaks too.
+  prove every calls: Calls, slot: Slot, limit: Limit {
+    if may_be_called(commitments, calls) and breaks(battery, commitments, calls, slot, limit) {
+      envelope.breaks(battery, limit, slot)
+    }
+  } by {
+    if may_be_called(commitments, calls) {
+      power_is_between_edges(commitments, calls, slot)
+      energy_is_between_edges(battery, commitments, envelope, calls, slot + 1)
+    }
+  }
+}
+
 // A slot's range is at least as wide as that of any one commitment in it.
 proof fn range_covers(commitments: Commitments, id: Text, commitment: Commitment) {
   require commitments.get(id) == commitment
