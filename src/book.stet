@@ -8,7 +8,8 @@ import ./battery { Battery, Limit, more_power_never_stores_less, rank }
 import ./commitments { Call, Calls, Commitment }
 import ./envelope { Breach, Edge, Envelope, Slot, Swing, edge_toward }
 import ./safety {
-  Commitments, breaks, is_evidence, is_first, is_safe, may_be_called, net_watts, stored, watts_in,
+  Commitments, are_relevant, breaks, is_evidence, is_first, is_safe, is_worst, may_be_called,
+  net_watts, stored, strain, watts_in,
 }
 
 pub type Book {
@@ -23,8 +24,9 @@ pub type Book {
 
 pub type Verdict = accepted | refused(Refusal)
 
-// Had the change been made, these calls would cause this breach. There are no calls if the firm
-// commitments are all that bear on it.
+// Had the change been made, these calls would cause this breach. It's the earliest that any calls
+// could cause, and none could make it worse. There are no calls if the firm commitments are all
+// that bear on it.
 pub data Refusal { breach: Breach, calls: Calls }
 
 // A mistake isn't a refusal, since it says nothing about what's safe.
@@ -113,6 +115,8 @@ spec fn Book.is_outcome(self, earlier: Book, wanted: Commitments, verdict: Verdi
       and not is_safe(@battery, wanted)
       and is_evidence(@battery, wanted, refusal.calls, refusal.breach)
       and is_first(@battery, wanted, refusal.breach)
+      and is_worst(@battery, wanted, refusal.calls, refusal.breach)
+      and are_relevant(refusal.calls, refusal.breach)
   }
 }
 

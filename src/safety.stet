@@ -84,3 +84,41 @@ pub spec fn is_first(battery: Battery, commitments: Commitments, breach: Breach)
     }
   }
 }
+
+// Returns true if no other calls could go further past the breach's limit, in its slot.
+pub spec fn is_worst(
+  battery: Battery,
+  commitments: Commitments,
+  calls: Calls,
+  breach: Breach,
+) -> Bool {
+  every other: Calls {
+    if may_be_called(commitments, other) {
+      strain(battery, commitments, other, breach) <= strain(battery, commitments, calls, breach)
+    }
+  }
+}
+
+// Returns how far these calls push the breach's slot toward its limit, in watts or grains.
+pub spec fn strain(
+  battery: Battery,
+  commitments: Commitments,
+  calls: Calls,
+  breach: Breach,
+) -> Int {
+  match breach.limit {
+    :max_charge => net_watts(commitments, calls, breach.slot)
+    :max_discharge => -net_watts(commitments, calls, breach.slot)
+    :max_energy => stored(battery, commitments, calls, breach.slot + 1)
+    :min_energy => -stored(battery, commitments, calls, breach.slot + 1)
+  }
+}
+
+// Returns true if no buyer is named whose call has nothing to do with the breach.
+pub spec fn are_relevant(calls: Calls, breach: Breach) -> Bool {
+  every _, call in calls {
+    (call.direction == :charge) == (breach.limit is :max_charge | :max_energy)
+      and call.slot <= breach.slot
+      and (call.slot == breach.slot or breach.limit is :max_energy | :min_energy)
+  }
+}

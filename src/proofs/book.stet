@@ -167,10 +167,23 @@ proof fn worst_calls_are_evidence(
 
   claim is_evidence(battery, commitments, calls, breach)
   claim not is_safe(battery, commitments)
+  claim is_worst(battery, commitments, calls, breach) and are_relevant(calls, breach)
 
   power_is_at_edge(commitments, calls, breach, breach.slot)
   if breach.limit is :max_energy | :min_energy {
     energy_is_at_edge(battery, commitments, envelope, calls, breach, breach.slot + 1)
+  }
+
+  // These calls reach an edge of the envelope, and no others can pass it.
+  prove every other: Calls {
+    if may_be_called(commitments, other) {
+      strain(battery, commitments, other, breach) <= strain(battery, commitments, calls, breach)
+    }
+  } by {
+    if may_be_called(commitments, other) {
+      power_is_between_edges(commitments, other, breach.slot)
+      energy_is_between_edges(battery, commitments, envelope, other, breach.slot + 1)
+    }
   }
 }
 
