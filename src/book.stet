@@ -46,7 +46,8 @@ pub fn Book.new(battery: Battery) -> Book {
 pub fn Book.propose(edit self, id: Str, proposal: Commitment) -> Verdict fails Mistake {
   spec wanted = SpecMap.of(old @commitments).with_entry(id, proposal)
 
-  claim fails == (old @commitments).has(id)
+  claim terminates
+  claim if (old @commitments).has(id) { fails :id_in_use } else { succeeds }
   claim if succeeds { @is_outcome(old self, wanted, result) } else { identical(self, old self) }
 
   if @commitments.has(id) { fail :id_in_use }
@@ -74,7 +75,8 @@ pub fn Book.propose(edit self, id: Str, proposal: Commitment) -> Verdict fails M
 pub fn Book.cancel(edit self, id: Str) -> Verdict fails Mistake {
   spec wanted = SpecMap.of(old @commitments).without(id)
 
-  claim fails == not (old @commitments).has(id)
+  claim terminates
+  claim if (old @commitments).has(id) { succeeds } else { fails :unknown_id }
   claim if succeeds { @is_outcome(old self, wanted, result) } else { identical(self, old self) }
 
   // An operator can always withdraw a standby.
