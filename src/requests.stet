@@ -23,6 +23,25 @@ pub table Problem | message: LogLine {
 pub data BadLine { line_number: Int, problem: Problem }
 
 pub fn parse(text: Str) -> List<Request> fails BadLine {
+  spec lines = text.lines()
+
+  // No request is dropped, repeated or moved, and each is what its line says.
+  claim if succeeds {
+    result.map(request => request.line_number - 1)
+      == range_list(0, lines.size).filter(index => not may_be_skipped(lines[index]))
+  }
+
+  claim if succeeds {
+    every request in result {
+      lines.get(request.line_number - 1) is some(line) and says(line, request.id, request.action)
+    }
+  }
+
+  // A file is only rejected for a line that's really wrong.
+  claim if fails {
+    any line in lines { not may_be_skipped(line) and not is_request(line) }
+  }
+
   var requests = List<Request>()
   for index, line in text.lines() {
     if line.is_blank() or line.trim_start().starts_with("#") { continue }
@@ -35,6 +54,8 @@ pub fn parse(text: Str) -> List<Request> fails BadLine {
 }
 
 fn parse_line(line: Str) -> (Str, Action) fails Problem {
+  claim if succeeds { says(line, result.0, result.1) } else { not is_request(line) }
+
   match line.words().list() {
     ["cancel", id] => (id, :cancel)
     ["propose", id, kind, direction, slot, power] => {
@@ -54,3 +75,25 @@ fn parse_line(line: Str) -> (Str, Action) fails Problem {
 fn parse_slot(word: Str) -> Slot? { Slot.of(try word.to_int()) }
 
 fn parse_power(word: Str) -> Power? { Power.of(try Megawatts.read(word)) }
+
+// The rest of this file is the format that the claims are stated in.
+
+spec fn may_be_skipped(line: Str) -> Bool { line.is_blank() or line.trim_start().get(0) == '#' }
+
+spec fn is_request(line: Str) -> Bool {
+  any id: Text, action: Action { says(line, id, action) }
+}
+
+spec fn says(line: Str, id: Str, action: Action) -> Bool {
+  words = line.words().list()
+  match action {
+    :cancel => words.size == 2 and words[0] == "cancel" and words[1] == id
+    :propose(proposal) => words.size == 6
+      and words[0] == "propose"
+      and words[1] == id
+      and words[2] == proposal.kind.name
+      and words[3] == proposal.direction.name
+      and parsed_int(words[4]) == proposal.slot
+      and Megawatts.read(words[5]) == proposal.power
+  }
+}

@@ -6,12 +6,24 @@ test "requests are read with their line numbers" {
   ]
 }
 
+test "a # only begins a comment at the start of a line" {
+  proposal = Commitment { kind: :firm, direction: :discharge, slot: 0, power: 1 }
+  expect parse("propose PO#7 firm discharge 0 1\n \t#cancel PO#7\ncancel #7\ncancel PO#") == [
+    Request { line_number: 1, id: "PO#7", action: :propose(proposal) },
+    Request { line_number: 3, id: "#7", action: :cancel },
+    Request { line_number: 4, id: "PO#", action: :cancel },
+  ]
+}
+
 test "an empty file has no requests" { expect parse("").is_empty() }
 
 test "a bad line is named, and no number is rounded to fit" {
   cases: List<(Str, Problem)> = [
     ("sell a", :bad_form),
     ("cancel", :bad_form),
+    ("cancel a b", :bad_form),
+    ("cancel a # a comment", :bad_form),
+    ("// a comment", :bad_form),
     ("propose a firm charge 1 2 MW", :bad_form),
     ("propose a maybe charge 1 2", :bad_kind),
     ("propose a firm up 1 2", :bad_direction),
