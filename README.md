@@ -48,6 +48,7 @@ Standbys that it doesn't list aren't called.
 | 1 | A request proposed an id that's in use, or canceled one that isn't. The rest were decided |
 | 2 | The command line or a file is wrong, and nothing was decided |
 | 3 | The output couldn't be written |
+| 141 | The output's reader stopped early, as `head` does |
 
 ## The library
 

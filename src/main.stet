@@ -19,6 +19,10 @@ data Options { battery: cli.File, requests: cli.File? }
 Options is cli.Cli { battery as "BATTERY", requests as "REQUESTS" }
 
 fn main() -> u8 {
+  // A script can tell from the exit code when verdicts were lost, or none was reached.
+  claim (result == 3) == (print_verdicts failed _)
+  claim if result == 2 { print_verdicts never called }
+
   options = cli.read<Options>("envelope") catch e { return cli.report(e) }
   battery_json = io.read(options.battery.path()) catch e { return bad_input("{e}") }
   battery = json.decode_strict<Battery>(battery_json) catch e { return bad_input("battery: {e}") }
@@ -42,6 +46,8 @@ fn main() -> u8 {
 
 // Returns true if any request was a mistake.
 fn print_verdicts(battery: Battery, batch: [Request]) -> Bool {
+  claim fails == (io.with_stdout failed _)
+
   var book = Book.new(battery), has_mistake = false
   io.with_stdout(
     print => for request in batch {

@@ -56,6 +56,36 @@ test "nothing is decided unless all the requests can be read" with scenarios {
   })
 }
 
+test "nothing is decided without a battery" with scenarios {
+  input = "propose a firm charge 0 1\n"
+  with_tool(() => {
+    expect run_command("missing", input: input) == rejected(`"missing": no such file or folder`)
+    expect run_command("", input: input)
+      == rejected("too few arguments for BATTERY [REQUESTS]: expected at least 1 (see --help)")
+  })
+}
+
+test "no field of a battery has a default" with scenarios {
+  field = each(
+    "slot_seconds",
+    "start_mwh",
+    "min_mwh",
+    "max_mwh",
+    "max_charge_mw",
+    "max_discharge_mw",
+    "charge_efficiency",
+    "discharge_efficiency",
+  )
+  others = battery_json.trim()
+    .trim_chars(ascii_set("\{}"))
+    .split(',')
+    .filter(entry => not entry.contains("\"{field}\""))
+  with_tool(() => {
+    write_file("bad", "\{{others.join(",")}}")
+    expect run_command("bad") == rejected("battery: \"{field}\": is needed")
+  })
+}
+
 test "an impossible battery is rejected" with scenarios {
   (from, to, message) = each(
     (`"start_mwh": 10`, `"start_mwh": 1`, "start_mwh must be from min_mwh to max_mwh"),
