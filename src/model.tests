@@ -6,18 +6,18 @@ import ./commitments { Commitment, Direction, Kind }
 
 const slots = 3
 
-type Small = Int where 0 <= it <= 3
-type EarlySlot = Int where 0 <= it < slots
+pub type Small = Int where 0 <= it <= 3
+pub type EarlySlot = Int where 0 <= it < slots
 
-table Loss | efficiency: Efficiency | kept: Int | out_of: Int {
-  nothing  | 1                      | 1         | 1
-  slight   | 0.9                    | 9         | 10
-  quarter  | 0.75                   | 3         | 4
-  half     | 0.5                    | 1         | 2
+pub table Loss | efficiency: Efficiency | kept: Int | out_of: Int {
+  nothing      | 1                      | 1         | 1
+  slight       | 0.9                    | 9         | 10
+  quarter      | 0.75                   | 3         | 4
+  half         | 0.5                    | 1         | 2
 }
 
 // Everything is in whole MW and MWh, so that limits are often met exactly.
-data World {
+pub data World {
   has_half_hours: Bool,
   floor: Small,
   spare: Small,
@@ -28,16 +28,16 @@ data World {
   coming_out: Loss,
 }
 
-type Id = a | b | c | d | e
-data Promise { kind: Kind, direction: Direction, slot: EarlySlot, megawatts: Small }
-type Step = propose(Id, Promise) | cancel(Id)
+pub type Id = a | b | c | d | e
+pub data Promise { kind: Kind, direction: Direction, slot: EarlySlot, megawatts: Small }
+pub type Step = propose(Id, Promise) | cancel(Id)
 
-data Ratio { top: Int, bottom: Int }
+pub data Ratio { top: Int, bottom: Int }
 
 // What the battery does in one slot.
-data Outcome { power: Int, stored: Ratio }
+pub data Outcome { power: Int, stored: Ratio }
 
-fn replay(world: World, promises: Map<Text, Promise>, calls: Map<Text, Int>) -> List<Outcome> {
+pub fn replay(world: World, promises: Map<Text, Promise>, calls: Map<Text, Int>) -> List<Outcome> {
   slots_per_hour = if world.has_half_hours { 2 } else { 1 }
   var stored = Ratio { top: world.floor + world.spare, bottom: 1 }, outcomes = List<Outcome>()
   for slot in 0..slots {
@@ -66,7 +66,7 @@ fn replay(world: World, promises: Map<Text, Promise>, calls: Map<Text, Int>) -> 
 }
 
 // Returns the value that breaks this limit, or none if the limit is kept.
-fn excess(world: World, outcome: Outcome, limit: Limit) -> Ratio? {
+pub fn excess(world: World, outcome: Outcome, limit: Limit) -> Ratio? {
   Outcome { power, stored } = outcome
   match limit {
     :max_charge if power > world.max_charge => Ratio { top: power, bottom: 1 }
@@ -93,7 +93,7 @@ fn every_pattern(promises: Map<Text, Promise>) -> List<Map<Text, Int>> {
   patterns
 }
 
-fn first_unsafe_slot(world: World, promises: Map<Text, Promise>) -> Int? {
+pub fn first_unsafe_slot(world: World, promises: Map<Text, Promise>) -> Int? {
   every_pattern(promises)
     .filter_map(calls => replay(world, promises, calls).find_where(outcome => {
       Limit.all.any(limit => excess(world, outcome, limit) is not none)
@@ -116,7 +116,7 @@ fn expect_real(refusal: Refusal, world: World, promises: Map<Text, Promise>) {
   expect breach.reached.numerator * value.bottom == breach.reached.denominator * value.top
 }
 
-fn World.battery(self) -> Battery {
+pub fn World.battery(self) -> Battery {
   Battery {
     slot_seconds: if @has_half_hours { 1800 } else { 3600 },
     start_mwh: MegawattHours(@floor + @spare),
@@ -176,20 +176,21 @@ test "the book agrees with trying every pattern of calls" (world: World, steps: 
   expect_agreement(world, steps)
 }
 
-// Generated steps seldom build one promise on another and then cancel the first, so this tries
-// every such pair.
-test "the book agrees on canceling the first of any two promises" {
-  world = World {
-    has_half_hours: false,
-    floor: 1,
-    spare: 2,
-    room: 1,
-    max_charge: 2,
-    max_discharge: 2,
-    going_in: :half,
-    coming_out: :quarter,
-  }
+const cramped = World {
+  has_half_hours: false,
+  floor: 1,
+  spare: 2,
+  room: 1,
+  max_charge: 2,
+  max_discharge: 2,
+  going_in: :half,
+  coming_out: :quarter,
+}
 
+// Between them, two promises can break each limit, by a proposal or by a cancellation.
+pub const cramped_worlds = [cramped, World { ..cramped, going_in: :slight }]
+
+pub fn every_promise() -> List<Promise> {
   var promises = List<Promise>()
   for kind in Kind.all {
     for direction in Direction.all {
@@ -199,6 +200,14 @@ test "the book agrees on canceling the first of any two promises" {
     }
   }
 
+  promises
+}
+
+// Generated steps seldom build one promise on another and then cancel the first, so this tries
+// every such pair.
+test "the book agrees on canceling the first of any two promises" {
+  world = each(cramped_worlds)
+  promises = every_promise()
   for first in promises {
     for second in promises {
       expect_agreement(world, [:propose(:a, first), :propose(:b, second), :cancel(:a)])

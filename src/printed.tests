@@ -1,0 +1,167 @@
+// Runs the real command, and checks what it prints as a doubtful operator would: by reading each
+// refusal's calls off the page, and replaying them in the model.
+import json
+import server/scenarios { run_command }
+import ./battery { Limit }
+import ./commitments { Direction }
+import ./main as command
+import ./model {
+  Promise, Ratio, Step, World, cramped_worlds, every_promise, excess, first_unsafe_slot, replay,
+}
+
+type Amount = Decimal(6)
+
+// One request's first line of output, and the indented lines below it.
+data Answer { headline: Text, details: List<Text> = [] }
+
+fn answers_in(output: Str) -> List<Answer> {
+  var answers = List<Answer>()
+  for line in output.lines() {
+    if line.strip_prefix("  ") is some(detail) {
+      answers[answers.size - 1].details.push(detail)
+    } else {
+      answers.push(Answer { headline: line })
+    }
+  }
+
+  answers
+}
+
+fn request_line(step: Step) -> Text {
+  match step {
+    :propose(id, Promise { kind, direction, slot, megawatts }) => {
+      "propose {id.name} {kind.name} {direction.name} {slot} {megawatts}\n"
+    }
+    :cancel(id) => "cancel {id.name}\n"
+  }
+}
+
+// Returns the MW that's called of each standby, having checked that its buyer may call for that.
+fn read_calls(details: [Text], promises: Map<Text, Promise>) -> Map<Text, Int> {
+  var calls = Map<Text, Int>()
+  if details == ["with no standby called"] { return calls }
+
+  expect not details.is_empty()
+  for detail in details {
+    ["if", id, "is", "called", "to", direction, power, "MW", "in", "slot", slot] =
+      detail.words().list() else panic("that isn't a call")
+    promise = promises[id]
+    megawatts = power.to_int() else panic("that isn't a whole number of MW")
+    expect promise.kind == :standby
+    expect Direction.from_name(direction) == promise.direction
+    expect slot.to_int() == promise.slot
+    expect megawatts == promise.megawatts
+    expect calls.put(id, megawatts) is none
+  }
+
+  calls
+}
+
+// A printed amount is exact, or else it says "about", and is the next millionth past the limit.
+fn expect_amount(words: [Str], value: Ratio, limit: Limit) {
+  printed = Amount.read(words[words.size - 1]) else panic("that isn't a number")
+  surplus = printed.units * value.bottom - value.top * 1_000_000
+  match words {
+    [_] => expect surplus == 0
+    ["about", _] =>
+      expect 0 < (if limit == :min_energy { -surplus } else { surplus }) < value.bottom
+    else => panic("that isn't an amount")
+  }
+}
+
+fn expect_replays(reason: Str, details: [Text], world: World, promises: Map<Text, Promise>) {
+  slot = first_unsafe_slot(world, promises) else panic("a safe change was refused")
+  outcome = replay(world, promises, read_calls(details, promises))[slot]
+  ceiling = world.floor + world.spare + world.room
+  wordings: List<(Limit, Text, Text)> = [
+    (:max_charge, "charge at", "MW, above the limit of {world.max_charge} MW"),
+    (:max_discharge, "discharge at", "MW, above the limit of {world.max_discharge} MW"),
+    (:max_energy, "end with", "MWh, above the limit of {ceiling} MWh"),
+    (:min_energy, "end with", "MWh, below the limit of {world.floor} MWh"),
+  ]
+  for (limit, opening, closing) in wordings {
+    amount =
+      reason.strip_prefix("slot {slot} would {opening} ")?.strip_suffix(" {closing}") else continue
+    value = excess(world, outcome, limit) else panic("the printed calls don't break that limit")
+    expect_amount(amount.words().list(), value, limit)
+    return
+  }
+
+  panic("the refusal doesn't name the earliest slot in danger, and one of the battery's limits")
+}
+
+fn expect_true_output(world: World, steps: [Step], output: Str, exit_code: Int) {
+  answers = answers_in(output)
+  expect answers.size == steps.size
+
+  var promises = Map<Text, Promise>(), has_mistake = false
+  for index, step in steps {
+    var wanted = promises
+    (subject, is_mistake) = match step {
+      :propose(id, promise) => ("propose {id.name}", wanted.put(id.name, promise) is not none)
+      :cancel(id) => ("cancel {id.name}", wanted.swap_remove(id.name) is none)
+    }
+
+    Answer { headline, details } = answers[index]
+    verdict = headline.strip_prefix("line {index + 1}: {subject}: ")
+      else panic("that answers another request")
+    if is_mistake {
+      holder = if step is :cancel(_) { "no commitment has" } else { "a commitment already has" }
+      expect verdict == "error: {holder} that id" and details.is_empty()
+      has_mistake = true
+    } else if verdict.strip_prefix("refused: ") is some(reason) {
+      expect_replays(reason, details, world, wanted)
+    } else {
+      expect verdict == "accepted" and details.is_empty()
+      expect first_unsafe_slot(world, wanted) is none
+      promises = wanted
+    }
+  }
+
+  expect exit_code == if has_mistake { 1 } else { 0 }
+}
+
+// Returns the output, once it's been checked.
+fn audit(world: World, steps: [Step]) -> Text {
+  scenarios.write_file("battery", json.encode(world.battery()))
+  run = run_command("battery", input: steps.map(request_line).join(""))
+  expect run.stderr == ""
+  expect_true_output(world, steps, run.stdout, run.exit_code)
+  run.stdout
+}
+
+test "every printed verdict is true" (world: World, steps: List<Step>) with scenarios {
+  scenarios.run(command.main, autostart: false, () => { _ = audit(world, steps) })
+}
+
+test "the printed verdicts on any two promises are true" with scenarios {
+  promises = every_promise()
+  var steps = List<Step>()
+  for first in promises {
+    for second in promises {
+      // The last two steps leave the book empty for the next pair.
+      steps.extend([
+        :propose(:a, first),
+        :propose(:b, second),
+        :cancel(:a),
+        :cancel(:b),
+        :cancel(:a),
+      ])
+    }
+  }
+
+  scenarios.run(command.main, autostart: false, () => {
+    answers = cramped_worlds.flat_map(world => answers_in(audit(world, steps)))
+
+    // Each limit was broken by some calls, in a proposal and in a cancellation.
+    for verb in ["propose", "cancel"] {
+      for breach in ["would charge", "would discharge", "MWh, above", "MWh, below"] {
+        expect answers.any(
+          answer => answer.headline.contains(verb)
+            and answer.headline.contains(breach)
+            and answer.details[0].starts_with("if ")
+        )
+      }
+    }
+  })
+}
