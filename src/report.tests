@@ -1,6 +1,7 @@
 import ./battery { Power }
 import ./book { Book }
 import ./commitments { Direction }
+import ./envelope { Slot }
 import ./samples { lossless }
 
 // Returns what's said about the last of these requests.
@@ -15,18 +16,60 @@ fn last_verdict(battery: Battery, lines: [Str]) -> Text {
 }
 
 test "calls are listed by slot, and then by id" {
+  // Sorting by id, by power, by arrival or by the slot's digits would each give another order.
   lines: List<Str> = [
-    "propose late standby charge 9 4",
-    "propose b standby charge 2 0.5",
-    "propose a standby charge 2 6",
+    "propose a standby charge 10 4",
+    "propose d standby charge 2 0.5",
+    "propose b standby charge 2 1",
+    "propose c standby charge 2 5",
   ]
   expect last_verdict(lossless, lines) == """
-    line 3: propose a: refused: slot 9 would end with 20.5 MWh, above the limit of 20 MWh
-      if a is called to charge 6 MW in slot 2
-      if b is called to charge 0.5 MW in slot 2
-      if late is called to charge 4 MW in slot 9
+    line 4: propose c: refused: slot 10 would end with 20.5 MWh, above the limit of 20 MWh
+      if b is called to charge 1 MW in slot 2
+      if c is called to charge 5 MW in slot 2
+      if d is called to charge 0.5 MW in slot 2
+      if a is called to charge 4 MW in slot 10
 
     """
+}
+
+test "a call is printed to the watt, however large or late" (
+  direction: Direction,
+  slot: Slot,
+  power: Power,
+) {
+  battery = Battery { ..lossless, max_charge_mw: 0, max_discharge_mw: 0 }
+  verdict = last_verdict(battery, ["propose a standby {direction.name} {slot} {power}"])
+  if power == 0 {
+    expect verdict == "line 1: propose a: accepted\n"
+    return
+  }
+
+  megawatts = power.text().without_trailing_zeros()
+  breach = "slot {slot} would {direction.name} at {megawatts} MW, above the limit of 0 MW"
+  expect verdict == """
+    line 1: propose a: refused: {breach}
+      if a is called to {direction.name} {megawatts} MW in slot {slot}
+
+    """
+}
+
+test "a limit is printed to its last place" {
+  battery = Battery {
+    ..lossless,
+    min_mwh: 9.000001,
+    max_mwh: 11.000002,
+    max_charge_mw: 3.000003,
+    max_discharge_mw: 3.000004,
+  }
+
+  (request, breach) = each(
+    ("discharge 0 1", "9 MWh, below the limit of 9.000001 MWh"),
+    ("charge 0 1.000003", "11.000003 MWh, above the limit of 11.000002 MWh"),
+    ("charge 0 3.000004", "3.000004 MW, above the limit of 3.000003 MW"),
+    ("discharge 0 3.000005", "3.000005 MW, above the limit of 3.000004 MW"),
+  )
+  expect last_verdict(battery, ["propose a firm {request}"]).contains(" {breach}\n")
 }
 
 test "each power limit is named" {
@@ -55,6 +98,12 @@ test "the deepest breach can be written" {
 
   expect last_verdict(battery, ["propose a firm discharge 0 1000000000"])
     .contains("about -277777777777777777767.777778 MWh")
+}
+
+test "an id is printed as it was written" {
+  expect last_verdict(lossless, ["propose Überlandwerk/PO#7 standby charge 0 11"])
+      .count(" Überlandwerk/PO#7")
+    == 2
 }
 
 test "an id can't send codes to the terminal" {
