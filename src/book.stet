@@ -33,6 +33,7 @@ pub data Refusal { breach: Breach, calls: Calls }
 pub type Mistake = id_in_use | unknown_id
 
 pub fn Book.new(battery: Battery) -> Book {
+  claim never panics
   claim result.battery == battery and result.commitments.is_empty()
 
   envelope = Envelope.new()
@@ -47,6 +48,7 @@ pub fn Book.propose(edit self, id: Str, proposal: Commitment) -> Verdict fails M
   spec wanted = SpecMap.of(old @commitments).with_entry(id, proposal)
 
   claim terminates
+  claim never panics
   claim if (old @commitments).has(id) { fails :id_in_use } else { succeeds }
   claim if succeeds { @is_outcome(old self, wanted, result) } else { identical(self, old self) }
 
@@ -76,6 +78,7 @@ pub fn Book.cancel(edit self, id: Str) -> Verdict fails Mistake {
   spec wanted = SpecMap.of(old @commitments).without(id)
 
   claim terminates
+  claim never panics
   claim if (old @commitments).has(id) { succeeds } else { fails :unknown_id }
   claim if succeeds { @is_outcome(old self, wanted, result) } else { identical(self, old self) }
 
