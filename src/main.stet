@@ -48,6 +48,11 @@ fn main() -> u8 {
 fn print_verdicts(battery: Battery, batch: [Request]) -> Bool {
   claim fails == (io.with_stdout failed _)
 
+  // No request is passed over.
+  claim if succeeds {
+    Book.propose.calls.size + Book.cancel.calls.size == batch.size
+  }
+
   var book = Book.new(battery), has_mistake = false
   io.with_stdout(
     print => for request in batch {

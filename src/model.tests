@@ -28,7 +28,15 @@ pub data World {
   coming_out: Loss,
 }
 
-pub type Id = a | b | c | d | e
+// These are easy to take for each other, for a comment or for a keyword.
+pub table Id | spelling: Str {
+  a          | "PO#7"
+  b          | "po#7"
+  c          | "#7"
+  d          | "cancel"
+  e          | "Überlandwerk"
+}
+
 pub data Promise { kind: Kind, direction: Direction, slot: EarlySlot, megawatts: Small }
 pub type Step = propose(Id, Promise) | cancel(Id)
 
@@ -139,20 +147,20 @@ fn expect_agreement(world: World, steps: [Step]) {
     var wanted = promises
     verdict = match step {
       :propose(id, promise) => {
-        if wanted.put(id.name, promise) is not none {
-          expect book.propose(id.name, promise.commitment()) fails :id_in_use
+        if wanted.put(id.spelling, promise) is not none {
+          expect book.propose(id.spelling, promise.commitment()) fails :id_in_use
           continue
         }
 
-        book.propose(id.name, promise.commitment())
+        book.propose(id.spelling, promise.commitment())
       }
       :cancel(id) => {
-        if wanted.swap_remove(id.name) is none {
-          expect book.cancel(id.name) fails :unknown_id
+        if wanted.swap_remove(id.spelling) is none {
+          expect book.cancel(id.spelling) fails :unknown_id
           continue
         }
 
-        book.cancel(id.name)
+        book.cancel(id.spelling)
       }
     }
 

@@ -30,9 +30,9 @@ fn answers_in(output: Str) -> List<Answer> {
 fn request_line(step: Step) -> Text {
   match step {
     :propose(id, Promise { kind, direction, slot, megawatts }) => {
-      "propose {id.name} {kind.name} {direction.name} {slot} {megawatts}\n"
+      "propose {id.spelling} {kind.name} {direction.name} {slot} {megawatts}\n"
     }
-    :cancel(id) => "cancel {id.name}\n"
+    :cancel(id) => "cancel {id.spelling}\n"
   }
 }
 
@@ -98,8 +98,9 @@ fn expect_true_output(world: World, steps: [Step], output: Str, exit_code: Int) 
   for index, step in steps {
     var wanted = promises
     (subject, is_mistake) = match step {
-      :propose(id, promise) => ("propose {id.name}", wanted.put(id.name, promise) is not none)
-      :cancel(id) => ("cancel {id.name}", wanted.swap_remove(id.name) is none)
+      :propose(id, promise) =>
+        ("propose {id.spelling}", wanted.put(id.spelling, promise) is not none)
+      :cancel(id) => ("cancel {id.spelling}", wanted.swap_remove(id.spelling) is none)
     }
 
     Answer { headline, details } = answers[index]
