@@ -13,6 +13,7 @@ pub type Action = propose(Commitment) | cancel
 pub data Request { line_number: Int, id: Str, action: Action }
 
 pub table Problem | message: LogLine {
+  bad_ending      | "a line must end with LF or CR LF, and not with CR alone"
   bad_form        | "expected `propose ID KIND DIRECTION SLOT MW` or `cancel ID`"
   bad_kind        | "the kind must be firm or standby"
   bad_direction   | "the direction must be charge or discharge"
@@ -37,15 +38,16 @@ pub fn parse(text: Str) -> List<Request> fails BadLine {
     }
   }
 
-  // A file is only rejected for a line that's really wrong.
-  claim if fails {
-    any line in lines { not may_be_skipped(line) and not is_request(line) }
-  }
+  // A file is rejected just when one of its lines is wrong.
+  claim fails == any line in lines { is_wrong(line) }
 
   var requests = List<Request>()
   for index, line in text.lines() {
-    if line.is_blank() or line.trim_start().starts_with("#") { continue }
     line_number = index + 1
+
+    // An editor may show this as several lines, and a comment on the first would hide the rest.
+    if line.trim().has('\r') { fail BadLine { line_number, problem: :bad_ending } }
+    if line.is_blank() or line.trim_start().starts_with("#") { continue }
     (id, action) = parse_line(line) catch problem { fail BadLine { line_number, problem } }
     requests.push(Request { line_number, id, action })
   }
@@ -79,6 +81,10 @@ fn parse_power(word: Str) -> Power? { Power.of(try Megawatts.read(word)) }
 // The rest of this file is the format that the claims are stated in.
 
 spec fn may_be_skipped(line: Str) -> Bool { line.is_blank() or line.trim_start().get(0) == '#' }
+
+spec fn is_wrong(line: Str) -> Bool {
+  line.trim().has('\r') or not (may_be_skipped(line) or is_request(line))
+}
 
 spec fn is_request(line: Str) -> Bool {
   any id: Text, action: Action { says(line, id, action) }

@@ -15,6 +15,15 @@ test "a # only begins a comment at the start of a line" {
   ]
 }
 
+test "a comment can't swallow the requests in a file whose lines end with CR alone" {
+  expect parse("# Monday\rpropose a firm charge 0 1\r") fails BadLine {
+    line_number: 1,
+    problem: :bad_ending,
+  }
+
+  expect parse("# Monday\r\r\ncancel a\r").size == 1
+}
+
 test "an empty file has no requests" { expect parse("").is_empty() }
 
 test "a bad line is named, and no number is rounded to fit" {
