@@ -21,5 +21,8 @@
 - A commitment for 0 MW is accepted, and takes up its id like any other.
 - Ids are compared exactly. An id is free again once it's canceled, and a refused proposal never
   takes one. The command prints a control character in an id as U+FFFD.
+- A `#` only begins a comment at the start of a line, after any spaces. Elsewhere it's an ordinary
+  character, so an id may contain one, and a comment can't follow a request.
+- The command lists a refusal's calls by slot, and then by id.
 - If a slot could break several limits, the refusal names the first of charging power, discharging
   power, maximum energy and minimum energy.

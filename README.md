@@ -98,13 +98,32 @@ These are proved of the library, for every battery and every sequence of request
   counted exactly. src/safety.stet has this definition of "safe", and src/battery.stet the losses.
 - A proposal or a cancellation is refused only if it's unsafe. The refusal's calls are ones that
   buyers may make, and they break the limit that it names, in that slot, reaching the amount given.
+- No calls at all could break a limit in an earlier slot, or go further past that limit in that
+  slot. If the slot could break several limits, the one named is the first in NOTES.md's order.
+- A refusal lists only calls in the direction of its limit: those in its slot, and for an energy
+  limit, those before it too.
 - An acceptance adds or removes just that commitment. A refusal or a wrong id changes nothing.
 - A standby can always be canceled.
-- No arithmetic overflows.
+- Every request ends with a verdict, or with the right error if its id is wrong. Nothing overflows
+  or panics, though memory could run out.
 
+These are proved of the command:
+- The reader of requests skips only blank lines and those that begin with `#`. Every other line
+  becomes one request, in order, with its line number and just the id and values that are written.
+  It rejects the text just when a line breaks the format.
+- Unless its output fails, the command makes as many calls to the book as it read requests.
+- It exits with 3 just when it's told that its output failed, and with 2 only before it has decided
+  anything.
+
+The proofs stop at the verdict that the book returns, and say nothing of the text that's printed.
 These are only tested:
-- Reading the files, and the command's wording, rounding and exit codes.
-- That a refusal names the earliest slot in danger. The tests compare the book with a separate
-  model, which tries every pattern of whole-megawatt calls on small batteries.
+- That the command hands the file to the reader, and each request to the book, unchanged, and prints
+  every verdict truly. The tests read each refusal's calls back from the output, and replay them in
+  a separate model, which tries every pattern of whole-megawatt calls on small batteries.
+- The order of the printed calls, and the rounding of a printed amount.
+- Reading the battery's file, the messages for bad input, and the rest of the exit codes.
+
+One thing is checked at run time: that a breach's amount fits in 128 bits as it's rounded for
+printing. The command would panic if it didn't, and a test prints the deepest breach.
 
 The proofs take a call to be steady through its slot. NOTES.md has the other assumptions.
