@@ -80,8 +80,10 @@ pub fn Envelope.first_breach(self, battery: Battery) -> Breach? {
     invariant every earlier in 0..next { @fits(battery, earlier) }
 
     proof idle_slots_fit(self, battery, next, slot)
-    proof more_power_never_stores_less(battery, low, high)
     prove @low(slot) == low and @high(slot) == high
+
+    // This is why emptiest never passes fullest.
+    proof more_power_never_stores_less(battery, low, high)
 
     if high > battery.max_charge_mw.units {
       return Breach { slot, limit: :max_charge, reached: megawatts(high) }
