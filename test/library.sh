@@ -1,5 +1,6 @@
 #!/bin/sh
-# Adds the library to a new project, as its users would, and runs a program there.
+# Adds the library to a new project, as its users would, and makes each kind of call from there.
+# Every type that a caller passes or gets back is named, so none can be left out of reach.
 set -eu
 
 library=$(cd "$(dirname "$0")/.." && pwd)
@@ -8,19 +9,63 @@ cd user
 stet add "$library" grid/reserve
 
 cat > src/main.stet <<'END'
-import grid/reserve { Battery, Book, Commitment }
+import grid/reserve {
+  Battery, Book, Breach, Call, Calls, Commitment, Direction, Efficiency, Energy, Fraction, Kind,
+  Limit, MegawattHours, Megawatts, Mistake, Power, Refusal, Seconds, Share, Slot, Verdict,
+}
+
+fn battery(slot_seconds: Seconds, start_mwh: Energy, efficiency: Efficiency) -> Battery {
+  Battery {
+    slot_seconds, start_mwh, min_mwh: 2, max_mwh: 20, max_charge_mw: 10, max_discharge_mw: 10,
+    charge_efficiency: efficiency, discharge_efficiency: efficiency,
+  }
+}
+
+fn commitment(kind: Kind, direction: Direction, slot: Slot, power: Power) -> Commitment {
+  Commitment { kind, direction, slot, power }
+}
+
+fn reading(limit: Limit, reached: Fraction) -> Text {
+  "{limit.name} at {reached.numerator / reached.denominator}"
+}
+
+fn call_text(id: Str, call: Call) -> Text { "{id} {call.direction.name} {call.power} {call.slot}" }
+
+fn pattern(calls: Calls) -> Text { calls.map((id, call) => call_text(id, call)).join(", ") }
+
+fn show(verdict: Verdict) {
+  match verdict {
+    :accepted => Console.print("accepted")
+    :refused(Refusal { breach: Breach { slot, limit, reached }, calls }) =>
+      Console.print("slot {slot}: {reading(limit, reached)} if {pattern(calls)}")
+  }
+}
+
+fn show_mistake(mistake: Mistake) { Console.print(mistake.name) }
 
 fn main() {
-  var book = Book.new(Battery {
-    slot_seconds: 3600, start_mwh: 10, min_mwh: 2, max_mwh: 20,
-    max_charge_mw: 10, max_discharge_mw: 10, charge_efficiency: 0.9, discharge_efficiency: 0.8,
-  })
-
-  peak = Commitment { kind: :standby, direction: :discharge, slot: 18, power: 10 }
-  if book.propose("peak", peak) is :refused(refusal) {
-    Console.print("slot {refusal.breach.slot} could break {refusal.breach.limit.name}")
-  }
+  var book = Book.new(battery(3600, MegawattHours(10), Share.units(800_000)))
+  night = commitment(:firm, :charge, 2, 10)
+  peak = commitment(:standby, :discharge, 18, Megawatts(8))
+  show(book.propose("peak", peak))
+  show(book.propose("night", night))
+  show(book.propose("peak", peak))
+  show(book.cancel("night"))
+  show(book.cancel("peak"))
+  show(book.propose("night", night)) catch mistake { show_mistake(mistake) }
+  show(book.cancel("peak")) catch mistake { show_mistake(mistake) }
+  Console.print("{book.commitments.keys().join(", ")} from {book.battery.start_mwh}")
 }
 END
 
-test "$(stet run)" = 'slot 18 could break min_energy'
+stet run > out
+diff - out <<END
+slot 18: min_energy at 0 if peak discharge 8.000000 18
+accepted
+accepted
+slot 18: min_energy at 0 if peak discharge 8.000000 18
+accepted
+id_in_use
+unknown_id
+night from 10.000000
+END
