@@ -52,12 +52,11 @@ Standbys that it doesn't list aren't called.
 
 ## The library
 
-src/book.stet is the interface, and the library does no input or output. From a module in src/:
+Add it to your own project with `stet add DIR grid/reserve`, where DIR is this folder. It does no
+input or output. reserve.stet lists its types, and src/book.stet has its calls.
 
 ```stet
-import ./battery { Battery }
-import ./book { Book }
-import ./commitments { Commitment }
+import grid/reserve { Battery, Book, Commitment }
 
 fn main() {
   var book = Book.new(Battery {

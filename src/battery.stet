@@ -38,14 +38,14 @@ const seconds_per_hour = 3600
 
 // Stored energy is counted in grains, whose size depends on the battery. Discharging divides by an
 // efficiency, so a grain is made small enough to leave no remainder, and nothing is ever rounded.
-pub fn Battery.grains(self, energy: Energy) -> i128 {
+internal fn Battery.grains(self, energy: Energy) -> i128 {
   claim result == energy.units * @grains_per_watt_hour()
 
   i128(energy.units) * seconds_per_hour * million * @discharge_efficiency.units
 }
 
 // Returns the grains gained in one slot at this power, which are negative when discharging.
-pub fn Battery.gain(self, power: Watts) -> i128 {
+internal fn Battery.gain(self, power: Watts) -> i128 {
   claim result == @exact_gain(power)
 
   grains_per_joule = if power >= 0 {
@@ -58,7 +58,7 @@ pub fn Battery.gain(self, power: Watts) -> i128 {
 }
 
 // Returns the megawatt-hours in this many grains.
-pub fn Battery.megawatt_hours(self, grains: i128) -> Fraction {
+internal fn Battery.megawatt_hours(self, grains: i128) -> Fraction {
   claim result.numerator == grains and result.denominator == 1_000_000 * @grains_per_watt_hour()
 
   Fraction { numerator: grains, denominator: @grains(1) }
@@ -73,11 +73,11 @@ pub type Limit = max_charge | max_discharge | max_energy | min_energy
 
 // The rest of this file is the physics that the claims are stated in.
 
-pub spec fn Battery.grains_per_watt_hour(self) -> Int {
+internal spec fn Battery.grains_per_watt_hour(self) -> Int {
   3600 * 1_000_000 * @discharge_efficiency.units
 }
 
-pub spec fn Battery.exact_gain(self, watts: Int) -> Int {
+internal spec fn Battery.exact_gain(self, watts: Int) -> Int {
   joules = watts * @slot_seconds
   if watts >= 0 {
     joules * @charge_efficiency.units * @discharge_efficiency.units
@@ -112,7 +112,7 @@ pub proof fn more_power_never_stores_less(battery: Battery, less: Int, more: Int
 
 // Returns true if a slot that runs at this net power, and ends with this much stored, breaks the
 // limit.
-pub spec fn Battery.is_broken(self, limit: Limit, watts: Int, grains: Int) -> Bool {
+internal spec fn Battery.is_broken(self, limit: Limit, watts: Int, grains: Int) -> Bool {
   match limit {
     :max_charge => watts > @max_charge_mw.units
     :max_discharge => -watts > @max_discharge_mw.units
@@ -132,7 +132,7 @@ pub spec fn rank(limit: Limit) -> Int {
 }
 
 // Returns true if the amount is that slot's MW or MWh, whichever the limit is about.
-pub spec fn Battery.is_reading(
+internal spec fn Battery.is_reading(
   self,
   amount: Fraction,
   limit: Limit,

@@ -20,7 +20,7 @@ pub data Call { direction: Direction, slot: Slot, power: Power }
 pub type Calls = Map<Text, Call>
 
 // Returns the least and the most that this commitment can add to its slot's net power.
-pub fn Commitment.range(self) -> (Watts, Watts) {
+internal fn Commitment.range(self) -> (Watts, Watts) {
   watts = @power.units
   match (@kind, @direction) {
     (:firm, :charge) => (watts, watts)
@@ -30,6 +30,6 @@ pub fn Commitment.range(self) -> (Watts, Watts) {
   }
 }
 
-pub fn Commitment.full_call(self) -> Call {
+internal fn Commitment.full_call(self) -> Call {
   Call { direction: @direction, slot: @slot, power: @power }
 }
