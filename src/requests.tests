@@ -24,6 +24,13 @@ test "a comment can't swallow the requests in a file whose lines end with CR alo
   expect parse("# Monday\r\r\ncancel a\r").size == 1
 }
 
+test "a comment can't swallow a request that follows a soft line break" {
+  expect parse("# Sold by phone\u{2028}propose peak standby discharge 18 6\n") fails BadLine {
+    line_number: 1,
+    problem: :bad_ending,
+  }
+}
+
 test "an empty file has no requests" { expect parse("").is_empty() }
 
 test "a bad line is named, and no number is rounded to fit" {
