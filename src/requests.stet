@@ -5,6 +5,7 @@
 
 must only panic explicitly
 
+import unicode
 import ./battery { Megawatts, Power }
 import ./commitments { Commitment, Direction, Kind }
 import ./envelope { Slot }
@@ -83,7 +84,12 @@ fn parse_power(word: Str) -> Power? { Power.of(try Megawatts.read(word)) }
 spec fn may_be_skipped(line: Str) -> Bool { line.is_blank() or line.trim_start().get(0) == '#' }
 
 spec fn is_wrong(line: Str) -> Bool {
-  line.trim().has('\r') or not (may_be_skipped(line) or is_request(line))
+  is_split(unicode.trim(line)) or not (may_be_skipped(line) or is_request(line))
+}
+
+// Besides LF, these are the characters that Unicode says end a line.
+spec fn is_split(line: Str) -> Bool {
+  any c in line.char_list() { Int(c) is 0xb..=0xd | 0x85 | 0x2028 | 0x2029 }
 }
 
 spec fn is_request(line: Str) -> Bool {

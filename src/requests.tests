@@ -1,3 +1,5 @@
+import extra/ucd/breaks
+
 test "requests are read with their line numbers" {
   proposal = Commitment { kind: :standby, direction: :discharge, slot: 18, power: 2.5 }
   expect parse("# Monday\r\n\n  propose  a\tstandby discharge 18 2.5\r\ncancel a") == [
@@ -28,6 +30,22 @@ test "a comment can't swallow a request that follows a soft line break" {
   expect parse("# Sold by phone\u{2028}propose peak standby discharge 18 6\n") fails BadLine {
     line_number: 1,
     problem: :bad_ending,
+  }
+}
+
+test "a comment can hold any character but those that Unicode says end a line" {
+  for code in 0..=0xffff {
+    character = Char.of(u32(code)) else continue
+    if character == '\n' { continue }
+
+    text = "# Monday{character}cancel a"
+    line_count =
+      breaks.line_segments(text).list().count(segment => segment.break_kind == :mandatory)
+    if line_count == 1 {
+      expect parse(text).is_empty()
+    } else {
+      expect parse(text) fails BadLine { line_number: 1, problem: :bad_ending }
+    }
   }
 }
 
