@@ -21,7 +21,8 @@ The first file describes the battery, and every field is required:
 | `charge_efficiency`, `discharge_efficiency` | The share that survives each way: above 0, at most 1 |
 
 The second file, or standard input, has a request on each line. Blank lines and lines that begin
-with `#` are skipped. Lines end with LF or CR LF, and a file that's split by CR alone is rejected.
+with `#` are skipped. Lines end with LF or CR LF. A file is rejected if any other break splits a
+line, such as CR alone or an editor's soft line break, since a comment could then hide a request.
 
     propose ID firm|standby charge|discharge SLOT MW
     cancel ID

@@ -14,7 +14,7 @@ pub type Action = propose(Commitment) | cancel
 pub data Request { line_number: Int, id: Str, action: Action }
 
 pub table Problem | message: LogLine {
-  bad_ending      | "a line must end with LF or CR LF, and not with CR alone"
+  bad_ending      | "a line must end with LF or CR LF, and not with CR alone or another line break"
   bad_form        | "expected `propose ID KIND DIRECTION SLOT MW` or `cancel ID`"
   bad_kind        | "the kind must be firm or standby"
   bad_direction   | "the direction must be charge or discharge"
@@ -47,13 +47,19 @@ pub fn parse(text: Str) -> List<Request> fails BadLine {
     line_number = index + 1
 
     // An editor may show this as several lines, and a comment on the first would hide the rest.
-    if line.trim().has('\r') { fail BadLine { line_number, problem: :bad_ending } }
+    if has_inner_break(line) { fail BadLine { line_number, problem: :bad_ending } }
     if line.is_blank() or line.trim_start().starts_with("#") { continue }
     (id, action) = parse_line(line) catch problem { fail BadLine { line_number, problem } }
     requests.push(Request { line_number, id, action })
   }
 
   requests
+}
+
+fn has_inner_break(line: Str) -> Bool {
+  unicode.trim(line)
+    .char_list()
+    .any(c => c is '\r' | '\u{b}' | '\u{c}' | '\u{85}' | '\u{2028}' | '\u{2029}')
 }
 
 fn parse_line(line: Str) -> (Str, Action) fails Problem {
