@@ -67,6 +67,11 @@ test "an id names one commitment, even if it's for no power" {
   expect book.propose("a", firm(:charge, 1, 1)) fails :id_in_use
 }
 
+test "a refusal doesn't name a standby for no power" {
+  var book = book_with(lossy, [("idle", standby(:discharge, 0, 0))])
+  expect_refusal(book.propose("a", firm(:discharge, 1, 6)), 1, :min_energy, -2, [])
+}
+
 test "the largest numbers are handled exactly" {
   battery = Battery {
     slot_seconds: 1_000_000_000,
