@@ -122,6 +122,15 @@ fn expect_real(refusal: Refusal, world: World, promises: Map<Text, Promise>) {
   outcome = replay(world, promises, calls)[breach.slot]
   value = excess(world, outcome, breach.limit) else panic("the calls don't break that limit")
   expect breach.reached.numerator * value.bottom == breach.reached.denominator * value.top
+
+  // Every buyer who's named makes a difference.
+  for id, _ in calls {
+    var others = copy calls
+    _ = others.swap_remove(id)
+    if excess(world, replay(world, promises, others)[breach.slot], breach.limit) is some(rest) {
+      expect rest.top * value.bottom != value.top * rest.bottom
+    }
+  }
 }
 
 pub fn World.battery(self) -> Battery {

@@ -117,7 +117,8 @@ pub spec fn strain(
 // Returns true if no buyer is named whose call has nothing to do with the breach.
 pub spec fn are_relevant(calls: Calls, breach: Breach) -> Bool {
   every _, call in calls {
-    (call.direction == :charge) == (breach.limit is :max_charge | :max_energy)
+    call.power > 0
+      and (call.direction == :charge) == (breach.limit is :max_charge | :max_energy)
       and call.slot <= breach.slot
       and (call.slot == breach.slot or breach.limit is :max_energy | :min_energy)
   }
