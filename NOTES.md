@@ -18,7 +18,8 @@
 5. A refusal changes nothing, and an acceptance adds or removes just the commitment that I named.
 
 ## Other rules
-- A commitment for 0 MW is accepted, and takes up its id like any other.
+- A commitment for 0 MW is accepted, and takes up its id like any other. No refusal lists a call on
+  it.
 - Ids are compared exactly. An id is free again once it's canceled, and a refused proposal never
   takes one. The command prints a control character in an id as U+FFFD.
 - A `#` only begins a comment at the start of a line, after any spaces. Elsewhere it's an ordinary

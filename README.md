@@ -100,8 +100,8 @@ These are proved of the library, for every battery and every sequence of request
   buyers may make, and they break the limit that it names, in that slot, reaching the amount given.
 - No calls at all could break a limit in an earlier slot, or go further past that limit in that
   slot. If the slot could break several limits, the one named is the first in NOTES.md's order.
-- A refusal lists only calls in the direction of its limit: those in its slot, and for an energy
-  limit, those before it too.
+- A refusal lists only calls for more than 0 MW in the direction of its limit: those in its slot,
+  and for an energy limit, those before it too.
 - An acceptance adds or removes just that commitment. A refusal or a wrong id changes nothing.
 - A standby can always be canceled.
 - Every request ends with a verdict, or with the right error if its id is wrong. Nothing overflows

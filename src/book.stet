@@ -139,7 +139,7 @@ fn calls_toward(breach: Breach, commitments: Map<Text, Commitment>) -> Calls {
 
 // Power only depends on its own slot, but stored energy depends on the earlier ones too.
 fn can_worsen(commitment: Commitment, breach: Breach) -> Bool {
-  commitment.kind == :standby and match breach.limit {
+  commitment.kind == :standby and commitment.power > 0 and match breach.limit {
     :max_charge => commitment.direction == :charge and commitment.slot == breach.slot
     :max_discharge => commitment.direction == :discharge and commitment.slot == breach.slot
     :max_energy => commitment.direction == :charge and commitment.slot <= breach.slot
