@@ -8,6 +8,17 @@
   0.9 stores 0.9 MWh, and delivering 0.9 MWh at an efficiency of 0.9 takes 1 MWh from the store.
 - **What happens as time passes?** The spec only speaks of future slots, so a book has no clock, and
   can't be told what was really called. Every standby stays uncertain for as long as the book lasts.
+- **How large does a book get?** We assume up to a year of quarter-hours. A run's time grows with
+  the square of its slots, so a year of five-minute slots takes a minute or more. A tree of running
+  totals would cure that, and would need a new proof of the scan.
+- **Should a refusal list as few calls as it can?** We list the worst calls, so buyers are named
+  even when the firm commitments alone break the limit, and a list can have thousands of lines. A
+  shortest list would be clearer, but wouldn't show how far past the limit the battery could go.
+- **Does a book have to be saved and restored?** We assume not. Proposing its commitments again
+  may be refused, since an earlier one can rely on a later one, so only replaying all the accepted
+  requests is sure to rebuild it. The alternative is a call that takes a whole set at once.
+- **Should the last request need a line ending?** We assume not, since many editors leave it off.
+  So a file that's cut inside its last number reads as a smaller commitment, 1 MW for 10.
 
 ## Rules that must always hold
 1. Whichever of my standby commitments are called, fully, partly or never, power and stored energy

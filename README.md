@@ -88,7 +88,8 @@ that needs more than six places, the command rounds it away from the limit and s
 
 Each request takes time in proportion to the slots in use, and a refusal also looks at every
 commitment. A year of quarter-hours, with 52,000 requests, takes about five seconds. Four times
-as many slots, with 140,000 requests, take about a minute.
+as many slots, with 140,000 requests, take about a minute. Refusals can cost more, since each may
+list every earlier standby: a year with 17,000 refusals behind 18,000 small standbys printed 17 GB.
 
 ## What's proved and what's tested
 
@@ -120,6 +121,7 @@ These are only tested:
 - That the command hands the file to the reader, and each request to the book, unchanged, and prints
   every verdict truly. The tests read each refusal's calls back from the output, and replay them in
   a separate model, which tries every pattern of whole-megawatt calls on small batteries.
+- That another project can import the library and make each call.
 - The order of the printed calls, and the rounding of a printed amount.
 - Reading the battery's file, the messages for bad input, and the rest of the exit codes.
 
