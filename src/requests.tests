@@ -1,5 +1,3 @@
-import extra/ucd/breaks
-
 test "requests are read with their line numbers" {
   proposal = Commitment { kind: :standby, direction: :discharge, slot: 18, power: 2.5 }
   expect parse("# Monday\r\n\n  propose  a\tstandby discharge 18 2.5\r\ncancel a") == [
@@ -34,14 +32,14 @@ test "a comment can't swallow a request that follows a soft line break" {
 }
 
 test "a comment can hold any character but those that Unicode says end a line" {
+  // Those are all of its white space, apart from the tab and the spaces.
   for code in 0..=0xffff {
     character = Char.of(u32(code)) else continue
     if character == '\n' { continue }
 
     text = "# Monday{character}cancel a"
-    line_count =
-      breaks.line_segments(text).list().count(segment => segment.break_kind == :mandatory)
-    if line_count == 1 {
+    is_gap = character == '\t' or unicode.category(character) == :space_separator
+    if is_gap or not character.is_space() {
       expect parse(text).is_empty()
     } else {
       expect parse(text) fails BadLine { line_number: 1, problem: :bad_ending }
