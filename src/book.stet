@@ -6,7 +6,7 @@ part proofs/book
 
 import ./battery { Battery, Limit, more_power_never_stores_less, rank }
 import ./commitments { Call, Calls, Commitment }
-import ./envelope { Breach, Edge, Envelope, Slot, Swing, edge_toward }
+import ./envelope { Breach, Edge, Envelope, Slot, edge_toward }
 import ./safety {
   Commitments, are_relevant, breaks, is_evidence, is_first, is_safe, is_worst, may_be_called,
   net_watts, stored, strain, watts_in,
@@ -55,9 +55,8 @@ pub fn Book.propose(edit self, id: Str, proposal: Commitment) -> Verdict fails M
   if @commitments.has(id) { fail :id_in_use }
 
   (low, high) = proposal.range()
-  swing = @envelope.get(proposal.slot)
   var trial = @envelope
-  trial.set(Swing { ..swing, low: swing.low + low, high: swing.high + high })
+  trial.shift(proposal.slot, proposal.slot, low, high)
   prove is_envelope_of(trial, wanted)
   if trial.first_breach(@battery) is some(breach) {
     var calls = calls_toward(breach, @commitments)
@@ -90,10 +89,9 @@ pub fn Book.cancel(edit self, id: Str) -> Verdict fails Mistake {
   commitment = @commitments.get(id) else fail :unknown_id
 
   (low, high) = commitment.range()
-  swing = @envelope.get(commitment.slot)
   proof range_covers(SpecMap.of(@commitments), id, commitment)
   var trial = @envelope
-  trial.set(Swing { ..swing, low: swing.low - low, high: swing.high - high })
+  trial.shift(commitment.slot, commitment.slot, -low, -high)
   prove is_envelope_of(trial, wanted)
   if trial.first_breach(@battery) is some(breach) {
     // Only a firm commitment can be needed by others, so this one isn't among the calls.

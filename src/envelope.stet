@@ -30,28 +30,31 @@ pub fn Envelope.new() -> Envelope {
   Envelope {}
 }
 
-pub fn Envelope.get(self, slot: Slot) -> Swing {
-  claim result.slot == slot and result.low == @low(slot) and result.high == @high(slot)
+// Adds these amounts to the bottom and the top of the range, in each slot from first to last.
+pub fn Envelope.shift(edit self, first: Slot, last: Slot, low: Watts, high: Watts) {
+  proved require first <= last
+  proved require every slot in first..=last { @can_shift(slot, low, high) }
 
-  if @swings.get(@position(slot)) is some(swing) and swing.slot == slot { return swing }
-  Swing { slot, low: 0, high: 0 }
-}
+  claim every slot: Int {
+    @low(slot) == (old self).low(slot) + (if first <= slot <= last { low } else { 0 })
+      and @high(slot) == (old self).high(slot) + (if first <= slot <= last { high } else { 0 })
+  }
 
-pub fn Envelope.set(edit self, swing: Swing) {
-  claim @low(swing.slot) == swing.low and @high(swing.slot) == swing.high
-  claim every other: Int {
-    if other != swing.slot {
-      @low(other) == (old self).low(other) and @high(other) == (old self).high(other)
+  // The slots are replaced together, so that the later ones only have to move once.
+  from = @position(first)
+  var to = from, shifted = List<Swing>()
+  for slot in first..=last {
+    var held = Swing { slot, low: 0, high: 0 }
+    if @swings.get(to) is some(next) and next.slot == slot {
+      held = next
+      to += 1
     }
+
+    swing = Swing { slot, low: held.low + low, high: held.high + high }
+    if swing.low != 0 or swing.high != 0 { shifted.push(swing) }
   }
 
-  at = @position(swing.slot)
-  is_idle = swing.low == 0 and swing.high == 0
-  if at < @swings.size and @swings[at].slot == swing.slot {
-    if is_idle { _ = @swings.remove(at) } else { @swings[at] = swing }
-  } else if not is_idle {
-    @swings.insert(at, swing)
-  }
+  @swings.replace_range(from, to, shifted)
 }
 
 // Returns where this slot is in the list, or where it would go.
@@ -125,6 +128,11 @@ pub spec fn Envelope.low(self, slot: Int) -> Int {
 
 pub spec fn Envelope.high(self, slot: Int) -> Int {
   @swings.sum(swing => if swing.slot == slot { swing.high } else { 0 })
+}
+
+// Returns true if the slot's shifted range is still one that a Swing can hold.
+pub spec fn Envelope.can_shift(self, slot: Int, low: Int, high: Int) -> Bool {
+  -2_000_000_000_000_000 <= @low(slot) + low <= @high(slot) + high <= 2_000_000_000_000_000
 }
 
 pub spec fn Envelope.power(self, edge: Edge, slot: Int) -> Int {

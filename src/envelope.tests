@@ -4,7 +4,7 @@ import ./samples { is_exactly, lossless, lossy }
 fn envelope_of(rows: [(Slot, Int, Int)]) -> Envelope {
   var envelope = Envelope.new()
   for (slot, low, high) in rows {
-    envelope.set(Swing { slot, low: low * 1_000_000, high: high * 1_000_000 })
+    envelope.shift(slot, slot, low * 1_000_000, high * 1_000_000)
   }
 
   envelope
@@ -16,10 +16,17 @@ fn is_breach(found: Breach?, slot: Slot, limit: Limit, reached: Int) -> Bool {
 }
 
 test "slots are kept in order, and idle ones are dropped" {
-  envelope = envelope_of([(9, 0, 1), (2, 0, 1), (5, 0, 1), (7, 0, 0), (2, -3, 4), (5, 0, 0)])
-  expect envelope.swings.map(swing => swing.slot) == [2, 9]
-  expect envelope.get(2) == Swing { slot: 2, low: -3_000_000, high: 4_000_000 }
-  expect envelope.get(5) == Swing { slot: 5, low: 0, high: 0 }
+  envelope = envelope_of([(9, 0, 1), (2, 0, 1), (5, 0, 1), (7, 0, 0), (2, -3, 3), (5, 0, -1)])
+  expect envelope.swings == [
+    Swing { slot: 2, low: -3_000_000, high: 4_000_000 },
+    Swing { slot: 9, low: 0, high: 1_000_000 },
+  ]
+}
+
+test "a run of slots is shifted whether they're idle or not, and the rest are left alone" {
+  var envelope = envelope_of([(1, 0, 1), (3, -2, -2), (4, 0, 1), (6, 0, 1)])
+  envelope.shift(2, 5, 2_000_000, 2_000_000)
+  expect envelope == envelope_of([(1, 0, 1), (2, 2, 2), (4, 2, 3), (5, 2, 2), (6, 0, 1)])
 }
 
 test "every limit may be reached" {
