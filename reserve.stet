@@ -26,6 +26,7 @@ pub type Direction = commitments.Direction
 
 // The numbers in those.
 pub type Slot = envelope.Slot
+pub type SlotCount = commitments.SlotCount
 pub type Seconds = battery.Seconds
 pub type Megawatts = battery.Megawatts
 pub type Power = battery.Power

@@ -5,11 +5,11 @@ must only panic explicitly
 part proofs/book
 
 import ./battery { Battery, Limit, more_power_never_stores_less, rank }
-import ./commitments { Call, Calls, Commitment }
+import ./commitments { Call, Calls, Commitment, Direction }
 import ./envelope { Breach, Edge, Envelope, Slot, edge_toward }
 import ./safety {
-  Commitments, are_relevant, breaks, is_evidence, is_first, is_safe, is_worst, may_be_called,
-  net_watts, stored, strain, watts_in,
+  Commitments, Pattern, are_relevant, breaks, call_in, is_evidence, is_first, is_safe, is_worst,
+  may_be_called, net_watts, stored, strain, watts_in,
 }
 
 pub type Book {
@@ -56,11 +56,11 @@ pub fn Book.propose(edit self, id: Str, proposal: Commitment) -> Verdict fails M
 
   (low, high) = proposal.range()
   var trial = @envelope
-  trial.shift(proposal.slot, proposal.slot, low, high)
+  trial.shift(proposal.slot, proposal.last_slot(), low, high)
   prove is_envelope_of(trial, wanted)
   if trial.first_breach(@battery) is some(breach) {
     var calls = calls_toward(breach, @commitments)
-    if can_worsen(proposal, breach) { calls[id] = proposal.full_call() }
+    if worst_call(proposal, breach) is some(call) { calls[id] = call }
     proof worst_calls_are_evidence(@battery, wanted, trial, calls, breach)
     proof nothing_breaks_sooner(@battery, wanted, trial, breach)
     return :refused(Refusal { breach, calls })
@@ -91,7 +91,7 @@ pub fn Book.cancel(edit self, id: Str) -> Verdict fails Mistake {
   (low, high) = commitment.range()
   proof range_covers(SpecMap.of(@commitments), id, commitment)
   var trial = @envelope
-  trial.shift(commitment.slot, commitment.slot, -low, -high)
+  trial.shift(commitment.slot, commitment.last_slot(), -low, -high)
   prove is_envelope_of(trial, wanted)
   if trial.first_breach(@battery) is some(breach) {
     // Only a firm commitment can be needed by others, so this one isn't among the calls.
@@ -116,9 +116,9 @@ spec fn Book.is_outcome(self, earlier: Book, wanted: Commitments, verdict: Verdi
     :accepted => @battery == earlier.battery and SpecMap.of(@commitments) == wanted
     :refused(refusal) => identical(self, earlier)
       and not is_safe(@battery, wanted)
-      and is_evidence(@battery, wanted, refusal.calls, refusal.breach)
+      and is_evidence(@battery, wanted, refusal.calls.entry_list(), refusal.breach)
       and is_first(@battery, wanted, refusal.breach)
-      and is_worst(@battery, wanted, refusal.calls, refusal.breach)
+      and is_worst(@battery, wanted, refusal.calls.entry_list(), refusal.breach)
       and are_relevant(refusal.calls, refusal.breach)
   }
 }
@@ -129,18 +129,28 @@ fn calls_toward(breach: Breach, commitments: Map<Text, Commitment>) -> Calls {
 
   var calls = Calls()
   for id, commitment in commitments {
-    if can_worsen(commitment, breach) { calls[id] = commitment.full_call() }
+    if worst_call(commitment, breach) is some(call) { calls[id] = call }
   }
 
   calls
 }
 
-// Power only depends on its own slot, but stored energy depends on the earlier ones too.
-fn can_worsen(commitment: Commitment, breach: Breach) -> Bool {
-  commitment.kind == :standby and commitment.power > 0 and match breach.limit {
-    :max_charge => commitment.direction == :charge and commitment.slot == breach.slot
-    :max_discharge => commitment.direction == :discharge and commitment.slot == breach.slot
-    :max_energy => commitment.direction == :charge and commitment.slot <= breach.slot
-    :min_energy => commitment.direction == :discharge and commitment.slot <= breach.slot
+// Calls a standby in full, in just the slots where that makes the breach worse, if there are any.
+fn worst_call(commitment: Commitment, breach: Breach) -> Call? {
+  // Power only depends on its own slot, but stored energy depends on the earlier ones too.
+  (direction, earliest): (Direction, Slot) = match breach.limit {
+    :max_charge => (:charge, breach.slot)
+    :max_discharge => (:discharge, breach.slot)
+    :max_energy => (:charge, 0)
+    :min_energy => (:discharge, 0)
   }
+
+  if commitment.kind == :firm or commitment.direction != direction or commitment.power == 0 {
+    return none
+  }
+
+  first = max(commitment.slot, earliest)
+  last = min(commitment.last_slot(), breach.slot)
+  if first > last { return none }
+  Call { direction, slot: first, slot_count: last - first + 1, power: commitment.power }
 }

@@ -1,5 +1,5 @@
 import ./battery { Limit, Power }
-import ./commitments { Call, Direction }
+import ./commitments { Call, Direction, Kind }
 import ./envelope { Slot }
 import ./samples { is_exactly, lossless, lossy }
 
@@ -9,6 +9,10 @@ fn firm(direction: Direction, slot: Slot, power: Power) -> Commitment {
 
 fn standby(direction: Direction, slot: Slot, power: Power) -> Commitment {
   Commitment { kind: :standby, direction, slot, power }
+}
+
+fn block(kind: Kind, direction: Direction, first: Slot, last: Slot, power: Power) -> Commitment {
+  Commitment { kind, direction, slot: first, slot_count: last - first + 1, power }
 }
 
 fn book_with(battery: Battery, proposals: [(Str, Commitment)]) -> Book {
@@ -124,4 +128,40 @@ test "a cancellation frees its id and its energy" {
   expect book.cancel("a") is :accepted
   expect book.cancel("a") fails :unknown_id
   expect book.propose("a", firm(:discharge, 5, 10)) is :accepted
+}
+
+test "a block is accepted, refused and canceled whole" {
+  var book = Book.new(lossless)
+  expect_refusal(book.propose("a", block(:firm, :discharge, 3, 8, 2)), 8, :min_energy, -2, [])
+  expect book.propose("a", block(:firm, :discharge, 3, 7, 2)) is :accepted
+  expect book.propose("b", block(:firm, :charge, 9, 10, 10)) is :accepted
+  expect_refusal(book.cancel("a"), 10, :max_energy, 30, [])
+  expect book.cancel("b") is :accepted
+  expect book.cancel("a") is :accepted
+  expect book.commitments.is_empty() and book.envelope == Envelope.new()
+}
+
+test "a refusal calls a block in just the slots that bear on the breach" {
+  (proposal, slot, slot_count): (Commitment, Slot, Int) = each(
+    (firm(:discharge, 6, 10), 6, 1),  // This breaks a power limit.
+    (firm(:discharge, 6, 8), 4, 3),
+    (firm(:discharge, 3, 10), 4, 1),
+    (firm(:discharge, 20, 5), 4, 6),
+  )
+  var book = book_with(lossless, [("a", block(:standby, :discharge, 4, 9, 1))])
+  expect book.propose("b", proposal) is :refused(refusal)
+    and refusal.calls["a"] == Call { direction: :discharge, slot, slot_count, power: 1 }
+}
+
+test "a refusal leaves out a block that has no slot to bear on the breach" {
+  var book = book_with(lossy, [("a", block(:standby, :discharge, 4, 6, 1))])
+  expect_refusal(book.propose("b", firm(:discharge, 3, 6)), 3, :min_energy, -2, [])
+  expect_refusal(book.propose("b", firm(:discharge, 7, 11)), 7, :max_discharge, 11, [])
+}
+
+test "the longest block can end in the last slot" {
+  last = Int.max_value()
+  var book = book_with(lossless, [("a", block(:standby, :charge, last - 39_999, last, 0.00025))])
+  expect_refusal(book.propose("b", firm(:charge, last, 1)), last, :max_energy, 21, ["a"])
+  expect book.cancel("a") is :accepted
 }

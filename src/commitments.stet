@@ -8,18 +8,35 @@ import ./envelope { Slot }
 pub type Direction = charge | discharge
 
 // A firm commitment always runs at its power. A standby runs at whatever its buyer calls for, from
-// nothing up to its power.
+// nothing up to its power, and that may differ from slot to slot.
 pub type Kind = firm | standby
 
-pub data Commitment { kind: Kind, direction: Direction, slot: Slot, power: Power }
+// How many slots in a row one commitment covers. One that covers several is a block.
+pub type SlotCount = Int where 1 <= it <= 40_000
 
-// A buyer's call on a standby commitment.
-pub data Call { direction: Direction, slot: Slot, power: Power }
+// It's for this power in each of its slots, which begin at `slot`.
+pub data Commitment {
+  kind: Kind,
+  direction: Direction,
+  slot: Slot,
+  slot_count: SlotCount = 1,
+  power: Power,
+} where slot_count - 1 <= Int.max_value() - slot
 
-// A pattern of calls, by the id of the commitment. A standby that's left out isn't called.
+// A buyer's call on a standby commitment, for this power in each of some of its slots.
+pub data Call { direction: Direction, slot: Slot, slot_count: SlotCount = 1, power: Power }
+  where slot_count - 1 <= Int.max_value() - slot
+
+// A refusal's calls, by the id of the commitment. A standby isn't called in any other slot, or at
+// all if it's left out.
 pub type Calls = Map<Text, Call>
 
-// Returns the least and the most that this commitment can add to its slot's net power.
+pub fn Commitment.last_slot(self) -> Slot { @slot + (@slot_count - 1) }
+
+pub fn Call.last_slot(self) -> Slot { @slot + (@slot_count - 1) }
+
+// Returns the least and the most that this commitment can add to the net power in each of its
+// slots.
 internal fn Commitment.range(self) -> (Watts, Watts) {
   watts = @power.units
   match (@kind, @direction) {
@@ -28,8 +45,4 @@ internal fn Commitment.range(self) -> (Watts, Watts) {
     (:standby, :charge) => (0, watts)
     (:standby, :discharge) => (-watts, 0)
   }
-}
-
-internal fn Commitment.full_call(self) -> Call {
-  Call { direction: @direction, slot: @slot, power: @power }
 }

@@ -77,8 +77,8 @@ test "a bad line is named, and no number is rounded to fit" {
   }
 }
 
-test "any commitment reads back" (proposal: Commitment) {
-  Commitment { kind, direction, slot, power } = proposal
+test "any commitment reads back" (kind: Kind, direction: Direction, slot: Slot, power: Power) {
+  proposal = Commitment { kind, direction, slot, power }
   expect parse("propose a {kind.name} {direction.name} {slot} {power}")[0].action
     == :propose(proposal)
 }

@@ -8,18 +8,24 @@ import ./envelope { Breach, Slot }
 // Commitments by id, which may be a book's, or those that it would hold after a change.
 pub type Commitments = SpecMap<Text, Commitment>
 
+// Calls, each with its commitment's id. An id can come any number of times, so a block's buyer can
+// call a different amount in each slot. Where an id's calls overlap, the first one counts.
+pub type Pattern = [MapEntry<Text, Call>]
+
 pub spec fn is_safe(battery: Battery, commitments: Commitments) -> Bool {
-  every calls: Calls, slot: Slot, limit: Limit {
+  every calls: Pattern, slot: Slot, limit: Limit {
     if may_be_called(commitments, calls) { not breaks(battery, commitments, calls, slot, limit) }
   }
 }
 
-// Each call has to be on a standby, in its slot and direction, and for no more than its power.
-pub spec fn may_be_called(commitments: Commitments, calls: Calls) -> Bool {
-  every id, call in calls {
-    commitments.get(id) is some(commitment)
+// Each call has to be on a standby, in its slots and direction, and for no more than its power.
+pub spec fn may_be_called(commitments: Commitments, calls: Pattern) -> Bool {
+  every entry in calls {
+    call = entry.value
+    commitments.get(entry.key) is some(commitment)
       and commitment.kind == :standby
-      and call.slot == commitment.slot
+      and commitment.slot <= call.slot
+      and call.slot + call.slot_count <= commitment.slot + commitment.slot_count
       and call.direction == commitment.direction
       and call.power <= commitment.power
   }
@@ -28,7 +34,7 @@ pub spec fn may_be_called(commitments: Commitments, calls: Calls) -> Bool {
 pub spec fn breaks(
   battery: Battery,
   commitments: Commitments,
-  calls: Calls,
+  calls: Pattern,
   slot: Int,
   limit: Limit,
 ) -> Bool {
@@ -37,7 +43,7 @@ pub spec fn breaks(
 }
 
 // Returns the grains that are stored as this slot begins.
-pub spec fn stored(battery: Battery, commitments: Commitments, calls: Calls, slot: Int) -> Int {
+pub spec fn stored(battery: Battery, commitments: Commitments, calls: Pattern, slot: Int) -> Int {
   if slot <= 0 {
     return battery.start_mwh.units * battery.grains_per_watt_hour()
   }
@@ -46,12 +52,21 @@ pub spec fn stored(battery: Battery, commitments: Commitments, calls: Calls, slo
     + battery.exact_gain(net_watts(commitments, calls, slot - 1))
 }
 
-pub spec fn net_watts(commitments: Commitments, calls: Calls, slot: Int) -> Int {
-  commitments.entry_list().sum(entry => watts_in(slot, entry.value, calls.get(entry.key)))
+pub spec fn net_watts(commitments: Commitments, calls: Pattern, slot: Int) -> Int {
+  commitments.entry_list()
+    .sum(entry => watts_in(slot, entry.value, call_in(slot, entry.key, calls)))
+}
+
+pub spec fn call_in(slot: Int, id: Text, calls: Pattern) -> Call? {
+  at = try calls.find_where(entry => {
+    entry.key == id and entry.value.slot <= slot < entry.value.slot + entry.value.slot_count
+  })
+
+  calls[at].value
 }
 
 pub spec fn watts_in(slot: Int, commitment: Commitment, call: Call?) -> Int {
-  if commitment.slot != slot { return 0 }
+  if not (commitment.slot <= slot < commitment.slot + commitment.slot_count) { return 0 }
   watts = match commitment.kind {
     :firm => commitment.power.units
     :standby => if call is some(made) { made.power.units } else { 0 }
@@ -65,7 +80,7 @@ pub spec fn watts_in(slot: Int, commitment: Commitment, call: Call?) -> Int {
 pub spec fn is_evidence(
   battery: Battery,
   commitments: Commitments,
-  calls: Calls,
+  calls: Pattern,
   breach: Breach,
 ) -> Bool {
   watts = net_watts(commitments, calls, breach.slot)
@@ -78,7 +93,7 @@ pub spec fn is_evidence(
 // Returns true if no calls at all could break a limit in an earlier slot, or one that ranks earlier
 // in the breach's own slot.
 pub spec fn is_first(battery: Battery, commitments: Commitments, breach: Breach) -> Bool {
-  every calls: Calls, slot: Slot, limit: Limit {
+  every calls: Pattern, slot: Slot, limit: Limit {
     if may_be_called(commitments, calls) and breaks(battery, commitments, calls, slot, limit) {
       breach.slot < slot or (breach.slot == slot and rank(breach.limit) <= rank(limit))
     }
@@ -89,10 +104,10 @@ pub spec fn is_first(battery: Battery, commitments: Commitments, breach: Breach)
 pub spec fn is_worst(
   battery: Battery,
   commitments: Commitments,
-  calls: Calls,
+  calls: Pattern,
   breach: Breach,
 ) -> Bool {
-  every other: Calls {
+  every other: Pattern {
     if may_be_called(commitments, other) {
       strain(battery, commitments, other, breach) <= strain(battery, commitments, calls, breach)
     }
@@ -103,7 +118,7 @@ pub spec fn is_worst(
 pub spec fn strain(
   battery: Battery,
   commitments: Commitments,
-  calls: Calls,
+  calls: Pattern,
   breach: Breach,
 ) -> Int {
   match breach.limit {
@@ -114,12 +129,13 @@ pub spec fn strain(
   }
 }
 
-// Returns true if no buyer is named whose call has nothing to do with the breach.
+// Returns true if no buyer, and no slot of a block, is named that has nothing to do with the
+// breach.
 pub spec fn are_relevant(calls: Calls, breach: Breach) -> Bool {
   every _, call in calls {
     call.power > 0
       and (call.direction == :charge) == (breach.limit is :max_charge | :max_energy)
-      and call.slot <= breach.slot
+      and call.slot + call.slot_count - 1 <= breach.slot
       and (call.slot == breach.slot or breach.limit is :max_energy | :min_energy)
   }
 }

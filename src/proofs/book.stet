@@ -3,7 +3,7 @@ part of book
 
 // Returns what a commitment adds to one edge of a slot's range.
 spec fn share(commitment: Commitment, edge: Edge, slot: Int) -> Int {
-  if commitment.slot != slot { return 0 }
+  if not (commitment.slot <= slot < commitment.slot + commitment.slot_count) { return 0 }
   if commitment.direction == :charge {
     if commitment.kind == :firm or edge == :top { commitment.power.units } else { 0 }
   } else {
@@ -22,7 +22,7 @@ spec fn is_envelope_of(envelope: Envelope, commitments: Commitments) -> Bool {
   }
 }
 
-proof fn power_is_between_edges(commitments: Commitments, calls: Calls, slot: Int) {
+proof fn power_is_between_edges(commitments: Commitments, calls: Pattern, slot: Int) {
   require may_be_called(commitments, calls)
 
   claim total(commitments, :bottom, slot) <= net_watts(commitments, calls, slot)
@@ -31,7 +31,7 @@ proof fn power_is_between_edges(commitments: Commitments, calls: Calls, slot: In
   // It holds for each commitment, and so for their sum.
   prove every entry in commitments.entry_list() {
     share(entry.value, :bottom, slot)
-      <= watts_in(slot, entry.value, calls.get(entry.key))
+      <= watts_in(slot, entry.value, call_in(slot, entry.key, calls))
       <= share(entry.value, :top, slot)
   }
 }
@@ -40,7 +40,7 @@ proof fn energy_is_between_edges(
   battery: Battery,
   commitments: Commitments,
   envelope: Envelope,
-  calls: Calls,
+  calls: Pattern,
   slot: Int,
 ) {
   require is_envelope_of(envelope, commitments), may_be_called(commitments, calls)
@@ -64,7 +64,7 @@ proof fn fitting_is_safe(battery: Battery, commitments: Commitments, envelope: E
 
   claim is_safe(battery, commitments)
 
-  prove every calls: Calls, slot: Slot, limit: Limit {
+  prove every calls: Pattern, slot: Slot, limit: Limit {
     if may_be_called(commitments, calls) { not breaks(battery, commitments, calls, slot, limit) }
   } by {
     if may_be_called(commitments, calls) {
@@ -85,7 +85,7 @@ proof fn nothing_breaks_sooner(
   claim is_first(battery, commitments, breach)
 
   // Whatever some calls can break, an edge of the envelope breaks too.
-  prove every calls: Calls, slot: Slot, limit: Limit {
+  prove every calls: Pattern, slot: Slot, limit: Limit {
     if may_be_called(commitments, calls) and breaks(battery, commitments, calls, slot, limit) {
       envelope.breaks(battery, limit, slot)
     }
@@ -117,12 +117,10 @@ proof fn empty_envelope_fits(battery: Battery, envelope: Envelope) {
   prove every slot: Int { envelope.stored(battery, :top, slot) == start }
 }
 
-spec fn worst_call(commitment: Commitment?, breach: Breach) -> Call? {
-  if commitment is some(found) and can_worsen(found, breach) { found.full_call() } else { none }
-}
-
 spec fn are_worst_calls(calls: Calls, commitments: Commitments, breach: Breach) -> Bool {
-  every id: Text { calls.get(id) == worst_call(commitments.get(id), breach) }
+  every id: Text {
+    calls.get(id) == if commitments.get(id) is some(held) { worst_call(held, breach) } else { none }
+  }
 }
 
 // The worst calls hold every slot that bears on the breach at the edge of its range.
@@ -131,7 +129,7 @@ proof fn power_is_at_edge(commitments: Commitments, calls: Calls, breach: Breach
   require slot == breach.slot or (slot < breach.slot and breach.limit is :max_energy | :min_energy)
 
   spec edge = edge_toward(breach.limit)
-  claim net_watts(commitments, calls, slot) == total(commitments, edge, slot)
+  claim net_watts(commitments, calls.entry_list(), slot) == total(commitments, edge, slot)
 }
 
 proof fn energy_is_at_edge(
@@ -146,7 +144,7 @@ proof fn energy_is_at_edge(
   require breach.limit is :max_energy | :min_energy, slot <= breach.slot + 1
   decreases slot
 
-  claim stored(battery, commitments, calls, slot)
+  claim stored(battery, commitments, calls.entry_list(), slot)
     == envelope.stored(battery, edge_toward(breach.limit), slot)
 
   if slot > 0 {
@@ -165,9 +163,9 @@ proof fn worst_calls_are_evidence(
   require is_envelope_of(envelope, commitments), envelope.shows(battery, breach)
   require are_worst_calls(calls, commitments, breach)
 
-  claim is_evidence(battery, commitments, calls, breach)
+  claim is_evidence(battery, commitments, calls.entry_list(), breach)
   claim not is_safe(battery, commitments)
-  claim is_worst(battery, commitments, calls, breach) and are_relevant(calls, breach)
+  claim is_worst(battery, commitments, calls.entry_list(), breach) and are_relevant(calls, breach)
 
   power_is_at_edge(commitments, calls, breach, breach.slot)
   if breach.limit is :max_energy | :min_energy {
@@ -175,9 +173,10 @@ proof fn worst_calls_are_evidence(
   }
 
   // These calls reach an edge of the envelope, and no others can pass it.
-  prove every other: Calls {
+  prove every other: Pattern {
     if may_be_called(commitments, other) {
-      strain(battery, commitments, other, breach) <= strain(battery, commitments, calls, breach)
+      strain(battery, commitments, other, breach)
+        <= strain(battery, commitments, calls.entry_list(), breach)
     }
   } by {
     if may_be_called(commitments, other) {
