@@ -101,3 +101,45 @@ test "an impossible battery is rejected" with scenarios {
     expect run_command("bad") == rejected("battery: {message}")
   })
 }
+
+// Runs the requests on the example's battery, starting with this much stored.
+fn expect_run(start_mwh: Int, input: Str, expected: CommandResult) {
+  with_tool(() => {
+    write_file("battery", battery_json.replace(`"start_mwh": 10`, "\"start_mwh\": {start_mwh}"))
+    expect run_command("battery", input: input) == expected
+  })
+}
+
+test "a refusal shows a block's slots that bear on it, by the first of those" with scenarios {
+  input = """
+    propose b standby discharge 4-9 1
+    propose a standby discharge 6-12 2
+    propose a standby discharge 6-9 2
+    propose c firm discharge 7-7 7.5
+    cancel b
+    propose c firm discharge 7-7 6.4
+    """
+  stdout = """
+    line 1: propose b: accepted
+    line 2: propose a: refused: slot 10 would end with 0 MWh, below the limit of 2 MWh
+      if b is called to discharge 1 MW in slots 4-9
+      if a is called to discharge 2 MW in slots 6-10
+    line 3: propose a: accepted
+    line 4: propose c: refused: slot 7 would discharge at 10.5 MW, above the limit of 10 MW
+      if a is called to discharge 2 MW in slot 7
+      if b is called to discharge 1 MW in slot 7
+    line 5: cancel b: accepted
+    line 6: propose c: accepted
+
+    """
+  expect_run(20, input, CommandResult { stdout })
+}
+
+test "nothing is decided if a block is too long" with scenarios {
+  input = "propose a firm charge 0-39999 0\npropose b firm charge 0-40000 0\n"
+  expect_run(
+    10,
+    input,
+    rejected("line 2: a block must run forwards, and cover at most 40000 slots"),
+  )
+}

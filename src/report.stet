@@ -5,6 +5,7 @@ must only panic explicitly
 import printf
 import ./battery { Battery, Fraction }
 import ./book { Mistake, Refusal, Verdict }
+import ./commitments { Call }
 import ./requests { Request }
 
 pub fn verdict_text(request: Request, verdict: Verdict, battery: Battery) -> Text {
@@ -57,10 +58,14 @@ fn calls_text(refusal: Refusal) -> Text {
     call = entry.value
     id = printf.replace_control_chars(entry.key)
     power = call.power.text().without_trailing_zeros()
-    text.add("  if {id} is called to {call.direction.name} {power} MW in slot {call.slot}\n")
+    text.add("  if {id} is called to {call.direction.name} {power} MW in {slots_text(call)}\n")
   }
 
   text
+}
+
+fn slots_text(call: Call) -> Text {
+  if call.slot_count == 1 { "slot {call.slot}" } else { "slots {call.slot}-{call.last_slot()}" }
 }
 
 // Writes up to six decimal places, and says "about" if there were more.

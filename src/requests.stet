@@ -2,12 +2,14 @@
 //
 //     propose ID firm|standby charge|discharge SLOT MW
 //     cancel ID
+//
+// SLOT may be a block, FIRST-LAST.
 
 must only panic explicitly
 
 import unicode
 import ./battery { Megawatts, Power }
-import ./commitments { Commitment, Direction, Kind }
+import ./commitments { Commitment, Direction, Kind, SlotCount }
 import ./envelope { Slot }
 
 pub type Action = propose(Commitment) | cancel
@@ -18,7 +20,8 @@ pub table Problem | message: LogLine {
   bad_form        | "expected `propose ID KIND DIRECTION SLOT MW` or `cancel ID`"
   bad_kind        | "the kind must be firm or standby"
   bad_direction   | "the direction must be charge or discharge"
-  bad_slot        | "the slot must be a whole number from 0 to 2^63 - 1"
+  bad_slot        | "the slot must be a whole number from 0 to 2^63 - 1, or a block FIRST-LAST"
+  bad_block       | "a block must run forwards, and cover at most 40000 slots"
   bad_power       | "the power must be from 0 to 1000000000 MW, with at most 6 decimal places"
 }
 
@@ -67,18 +70,24 @@ fn parse_line(line: Str) -> (Str, Action) fails Problem {
 
   match line.words().list() {
     ["cancel", id] => (id, :cancel)
-    ["propose", id, kind, direction, slot, power] => {
-      proposal = Commitment {
-        kind: Kind.from_name(kind) else fail :bad_kind,
-        direction: Direction.from_name(direction) else fail :bad_direction,
-        slot: parse_slot(slot) else fail :bad_slot,
-        power: parse_power(power) else fail :bad_power,
-      }
-
-      (id, :propose(proposal))
+    ["propose", id, kind_word, direction_word, slots, power_word] => {
+      kind = Kind.from_name(kind_word) else fail :bad_kind
+      direction = Direction.from_name(direction_word) else fail :bad_direction
+      (first, last) = parse_slots(slots) else fail :bad_slot
+      slot_count = SlotCount.of(i128(last) - first + 1) else fail :bad_block
+      power = parse_power(power_word) else fail :bad_power
+      (id, :propose(Commitment { kind, direction, slot: first, slot_count, power }))
     }
     else => fail :bad_form
   }
+}
+
+// Returns the first slot and the last.
+fn parse_slots(word: Str) -> (Slot, Slot)? {
+  // A number may have a sign, so "-0" is one slot.
+  if parse_slot(word) is some(slot) { return (slot, slot) }
+  (first, last) = word.cut_last('-')
+  (try parse_slot(first), try parse_slot(try last))
 }
 
 fn parse_slot(word: Str) -> Slot? { Slot.of(try word.to_int()) }
@@ -111,7 +120,13 @@ spec fn says(line: Str, id: Str, action: Action) -> Bool {
       and words[1] == id
       and words[2] == proposal.kind.name
       and words[3] == proposal.direction.name
-      and parsed_int(words[4]) == proposal.slot
+      and says_slots(words[4], proposal.slot, proposal.slot + proposal.slot_count - 1)
       and Megawatts.read(words[5]) == proposal.power
   }
+}
+
+spec fn says_slots(word: Str, first: Int, last: Int) -> Bool {
+  if parsed_int(word) is some(slot) { return first == slot and last == slot }
+  (before, after) = word.cut_last('-')
+  parsed_int(before) == first and after is some(rest) and parsed_int(rest) == last
 }

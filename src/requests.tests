@@ -62,6 +62,16 @@ test "a bad line is named, and no number is rounded to fit" {
     ("propose a firm charge -1 2", :bad_slot),
     ("propose a firm charge 1.5 2", :bad_slot),
     ("propose a firm charge 9223372036854775808 2", :bad_slot),
+    ("propose a firm charge 1- 2", :bad_slot),
+    ("propose a firm charge -1-3 2", :bad_slot),
+    ("propose a firm charge 1--3 2", :bad_slot),
+    ("propose a firm charge 1-2-3 2", :bad_slot),
+    ("propose a firm charge 9223372036854775807-9223372036854775808 2", :bad_slot),
+    ("propose a firm charge 1 - 3 2", :bad_form),
+    ("propose a firm charge 5-4 2", :bad_block),
+    ("propose a firm charge 0-40000 2", :bad_block),
+    ("propose a firm charge 0-9223372036854775807 2", :bad_block),
+    ("propose a firm charge 9223372036854775807-0 2", :bad_block),
     ("propose a firm charge 1 -2", :bad_power),
     ("propose a firm charge 1 0.0000001", :bad_power),
     ("propose a firm charge 1 1000000000.000001", :bad_power),
@@ -77,8 +87,23 @@ test "a bad line is named, and no number is rounded to fit" {
   }
 }
 
-test "any commitment reads back" (kind: Kind, direction: Direction, slot: Slot, power: Power) {
-  proposal = Commitment { kind, direction, slot, power }
-  expect parse("propose a {kind.name} {direction.name} {slot} {power}")[0].action
-    == :propose(proposal)
+test "any commitment reads back" (proposal: Commitment) {
+  Commitment { kind, direction, slot, power, .. } = proposal
+  start = "propose a {kind.name} {direction.name}"
+  expect parse("{start} {slot}-{proposal.last_slot()} {power}")[0].action == :propose(proposal)
+  expect parse("{start} {slot} {power}")[0].action
+    == :propose(Commitment { ..proposal, slot_count: 1 })
+}
+
+test "a block includes both of its ends" {
+  (slots, slot, slot_count): (Str, Slot, SlotCount) = each(
+    ("16-31", 16, 16),
+    ("5-5", 5, 1),
+    ("0-39999", 0, 40_000),
+    ("9223372036854775806-9223372036854775807", Int.max_value() - 1, 2),
+    ("-0", 0, 1),
+    ("+5", 5, 1),
+  )
+  expect parse("propose a firm charge {slots} 1")[0].action
+    == :propose(Commitment { kind: :firm, direction: :charge, slot, slot_count, power: 1 })
 }
