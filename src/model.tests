@@ -37,7 +37,8 @@ pub table Id | spelling: Str {
   e          | "Überlandwerk"
 }
 
-pub data Promise { kind: Kind, direction: Direction, slot: EarlySlot, megawatts: Small }
+pub data Span { first: EarlySlot, last: EarlySlot } where first <= last
+pub data Promise { kind: Kind, direction: Direction, span: Span, megawatts: Small }
 pub type Step = propose(Id, Promise) | cancel(Id)
 
 pub data Ratio { top: Int, bottom: Int }
@@ -45,29 +46,43 @@ pub data Ratio { top: Int, bottom: Int }
 // What the battery does in one slot.
 pub data Outcome { power: Int, stored: Ratio }
 
-pub fn replay(world: World, promises: Map<Text, Promise>, calls: Map<Text, Int>) -> List<Outcome> {
+// The MW that's called of each standby, by its id and a slot.
+pub type Called = Map<(Text, Int), Int>
+
+pub fn Span.has(self, slot: Int) -> Bool { @first <= slot <= @last }
+
+fn World.at_start(self) -> Ratio { Ratio { top: @floor + @spare, bottom: 1 } }
+
+fn run_slot(world: World, stored: Ratio, power: Int) -> Outcome {
   slots_per_hour = if world.has_half_hours { 2 } else { 1 }
-  var stored = Ratio { top: world.floor + world.spare, bottom: 1 }, outcomes = List<Outcome>()
+  (top, bottom) = if power > 0 {
+    (power * world.going_in.kept, slots_per_hour * world.going_in.out_of)
+  } else {
+    (power * world.coming_out.out_of, slots_per_hour * world.coming_out.kept)
+  }
+
+  Outcome {
+    power,
+    stored: Ratio {
+      top: stored.top * bottom + top * stored.bottom,
+      bottom: stored.bottom * bottom,
+    },
+  }
+}
+
+pub fn replay(world: World, promises: Map<Text, Promise>, calls: Called) -> List<Outcome> {
+  var stored = world.at_start(), outcomes = List<Outcome>()
   for slot in 0..slots {
     var power = 0
     for id, promise in promises {
-      if promise.slot != slot { continue }
-      amount = if promise.kind == :firm { promise.megawatts } else { calls.get(id) else 0 }
+      if not promise.span.has(slot) { continue }
+      amount = if promise.kind == :firm { promise.megawatts } else { calls.get((id, slot)) else 0 }
       power += if promise.direction == :charge { amount } else { -amount }
     }
 
-    (top, bottom) = if power > 0 {
-      (power * world.going_in.kept, slots_per_hour * world.going_in.out_of)
-    } else {
-      (power * world.coming_out.out_of, slots_per_hour * world.coming_out.kept)
-    }
-
-    stored = Ratio {
-      top: stored.top * bottom + top * stored.bottom,
-      bottom: stored.bottom * bottom,
-    }
-
-    outcomes.push(Outcome { power, stored })
+    outcome = run_slot(world, stored, power)
+    stored = outcome.stored
+    outcomes.push(outcome)
   }
 
   outcomes
@@ -85,37 +100,49 @@ pub fn excess(world: World, outcome: Outcome, limit: Limit) -> Ratio? {
   }
 }
 
-fn every_pattern(promises: Map<Text, Promise>) -> List<Map<Text, Int>> {
-  var patterns: List<Map<Text, Int>> = [Map()]
-  for id, promise in promises {
-    if promise.kind == :firm { continue }
-    for pattern in copy patterns {
-      for amount in 1..=promise.megawatts {
-        var called = pattern
-        called[id] = amount
-        patterns.push(called)
+// Returns each net power that some calls could give this slot.
+fn every_power(promises: Map<Text, Promise>, slot: Int) -> Set<Int> {
+  var powers = Set.of([0])
+  for _, promise in promises {
+    if not promise.span.has(slot) { continue }
+    least = if promise.kind == :firm { promise.megawatts } else { 0 }
+    for power in replace(edit powers, Set()) {
+      for amount in least..=promise.megawatts {
+        powers.add(power + if promise.direction == :charge { amount } else { -amount })
       }
     }
   }
 
-  patterns
+  powers
 }
 
+// Buyers choose afresh in each slot, so each of its powers is tried after each history.
 pub fn first_unsafe_slot(world: World, promises: Map<Text, Promise>) -> Int? {
-  every_pattern(promises)
-    .filter_map(calls => replay(world, promises, calls).find_where(outcome => {
-      Limit.all.any(limit => excess(world, outcome, limit) is not none)
-    }))
-    .min()
+  var histories: List<Ratio> = [world.at_start()]
+  for slot in 0..slots {
+    powers = every_power(promises, slot)
+    for stored in histories.take() {
+      for power in powers {
+        outcome = run_slot(world, stored, power)
+        if Limit.all.any(limit => excess(world, outcome, limit) is not none) { return slot }
+        histories.push(outcome.stored)
+      }
+    }
+  }
+
+  none
 }
 
 fn expect_real(refusal: Refusal, world: World, promises: Map<Text, Promise>) {
-  var calls = Map<Text, Int>()
+  var calls = Called()
   for id, call in refusal.calls {
     promise = promises[id]
-    expect (promise.kind, promise.direction, promise.slot) == (:standby, call.direction, call.slot)
+    expect (promise.kind, promise.direction) == (:standby, call.direction)
     expect call.power == promise.commitment().power
-    calls[id] = promise.megawatts
+    for slot in call.slot..=call.last_slot() {
+      expect promise.span.has(slot)
+      calls[(id, slot)] = promise.megawatts
+    }
   }
 
   breach = refusal.breach
@@ -123,10 +150,10 @@ fn expect_real(refusal: Refusal, world: World, promises: Map<Text, Promise>) {
   value = excess(world, outcome, breach.limit) else panic("the calls don't break that limit")
   expect breach.reached.numerator * value.bottom == breach.reached.denominator * value.top
 
-  // Every buyer who's named makes a difference.
-  for id, _ in calls {
+  // Every buyer who's named makes a difference, in every slot that's named.
+  for call, _ in calls {
     var others = copy calls
-    _ = others.swap_remove(id)
+    _ = others.swap_remove(call)
     if excess(world, replay(world, promises, others)[breach.slot], breach.limit) is some(rest) {
       expect rest.top * value.bottom != value.top * rest.bottom
     }
@@ -147,7 +174,13 @@ pub fn World.battery(self) -> Battery {
 }
 
 fn Promise.commitment(self) -> Commitment {
-  Commitment { kind: @kind, direction: @direction, slot: @slot, power: Megawatts(@megawatts) }
+  Commitment {
+    kind: @kind,
+    direction: @direction,
+    slot: @span.first,
+    slot_count: @span.last - @span.first + 1,
+    power: Megawatts(@megawatts),
+  }
 }
 
 fn expect_agreement(world: World, steps: [Step]) {
@@ -211,8 +244,11 @@ pub fn every_promise() -> List<Promise> {
   var promises = List<Promise>()
   for kind in Kind.all {
     for direction in Direction.all {
-      for slot in 0..slots {
-        for megawatts in 0..=3 { promises.push(Promise { kind, direction, slot, megawatts }) }
+      for first in 0..slots {
+        for last in first..slots {
+          span = Span { first, last }
+          for megawatts in 0..=3 { promises.push(Promise { kind, direction, span, megawatts }) }
+        }
       }
     }
   }

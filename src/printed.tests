@@ -6,7 +6,8 @@ import ./battery { Limit }
 import ./commitments { Direction }
 import ./main as command
 import ./model {
-  Promise, Ratio, Step, World, cramped_worlds, every_promise, excess, first_unsafe_slot, replay,
+  Called, Promise, Ratio, Step, World, cramped_worlds, every_promise, excess, first_unsafe_slot,
+  replay,
 }
 
 type Amount = Decimal(6)
@@ -29,31 +30,46 @@ fn answers_in(output: Str) -> List<Answer> {
 
 fn request_line(step: Step) -> Text {
   match step {
-    :propose(id, Promise { kind, direction, slot, megawatts }) => {
-      "propose {id.spelling} {kind.name} {direction.name} {slot} {megawatts}\n"
+    :propose(id, Promise { kind, direction, span, megawatts }) => {
+      slots = if span.first == span.last { "{span.first}" } else { "{span.first}-{span.last}" }
+      "propose {id.spelling} {kind.name} {direction.name} {slots} {megawatts}\n"
     }
     :cancel(id) => "cancel {id.spelling}\n"
   }
 }
 
+// Returns the first and the last of "slot 2" or "slots 0-2".
+fn read_slots(noun: Str, numbers: Str) -> (Int, Int) {
+  match (noun, numbers.split('-').map(number => number.to_int() else panic("that isn't a slot"))) {
+    ("slot", [only]) => (only, only)
+    ("slots", [first, last]) if first < last => (first, last)
+    else => panic("those aren't slots")
+  }
+}
+
 // Returns the MW that's called of each standby, having checked that its buyer may call for that.
-fn read_calls(details: [Text], promises: Map<Text, Promise>) -> Map<Text, Int> {
-  var calls = Map<Text, Int>()
+fn read_calls(details: [Text], promises: Map<Text, Promise>) -> Called {
+  var calls = Called(), listed = List<(Int, Text)>()
   if details == ["with no standby called"] { return calls }
 
   expect not details.is_empty()
   for detail in details {
-    ["if", id, "is", "called", "to", direction, power, "MW", "in", "slot", slot] =
+    ["if", id, "is", "called", "to", direction, power, "MW", "in", noun, numbers] =
       detail.words().list() else panic("that isn't a call")
     promise = promises[id]
     megawatts = power.to_int() else panic("that isn't a whole number of MW")
     expect promise.kind == :standby
     expect Direction.from_name(direction) == promise.direction
-    expect slot.to_int() == promise.slot
     expect megawatts == promise.megawatts
-    expect calls.put(id, megawatts) is none
+
+    (first, last) = read_slots(noun, numbers)
+    expect promise.span.has(first) and promise.span.has(last)
+    for slot in first..=last { calls[(id, slot)] = megawatts }
+    expect listed.all(((_, other)) => other != id)
+    listed.push((first, id))
   }
 
+  expect listed.is_sorted()
   calls
 }
 
