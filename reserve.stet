@@ -13,6 +13,7 @@ pub type Book = book.Book
 pub type Verdict = book.Verdict
 pub type Refusal = book.Refusal
 pub type Mistake = book.Mistake
+pub type BadStep = book.BadStep
 pub type Breach = envelope.Breach
 pub type Limit = battery.Limit
 pub type Call = commitments.Call
@@ -21,6 +22,7 @@ pub type Calls = commitments.Calls
 // What a book is given.
 pub type Battery = battery.Battery
 pub type Commitment = commitments.Commitment
+pub type Step = book.Step
 pub type Kind = commitments.Kind
 pub type Direction = commitments.Direction
 

@@ -30,8 +30,8 @@ pub data Battery {
 
 pub Battery is Json
 
-// Net power, which is positive when charging. There's room for a full slot and one more proposal.
-pub type Watts = Int where -2_000_000_000_000_000 <= it <= 2_000_000_000_000_000
+// A Power in watts, which is positive when charging.
+pub type Watts = Int where -1_000_000_000_000_000 <= it <= 1_000_000_000_000_000
 
 const million = 1_000_000
 const seconds_per_hour = 3600
@@ -67,7 +67,7 @@ internal fn Battery.megawatt_hours(self, grains: i128) -> Fraction {
 // An exact amount, which may not be in its lowest terms.
 pub data Fraction { numerator: i128, denominator: i128 } where denominator > 0
 
-pub fn megawatts(watts: Int) -> Fraction { Fraction { numerator: watts, denominator: million } }
+pub fn megawatts(watts: i128) -> Fraction { Fraction { numerator: watts, denominator: million } }
 
 pub type Limit = max_charge | max_discharge | max_energy | min_energy
 

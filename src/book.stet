@@ -32,6 +32,12 @@ pub data Refusal { breach: Breach, calls: Calls }
 // A mistake isn't a refusal, since it says nothing about what's safe.
 pub type Mistake = id_in_use | unknown_id
 
+// One of a deal's steps, each with an id.
+pub type Step = propose(Text, Commitment) | cancel(Text)
+
+// A deal's first step whose id is wrong. Steps are counted from 0.
+pub data BadStep { index: Int, mistake: Mistake }
+
 pub fn Book.new(battery: Battery) -> Book {
   claim never panics
   claim result.battery == battery and result.commitments.is_empty()
@@ -54,22 +60,9 @@ pub fn Book.propose(edit self, id: Str, proposal: Commitment) -> Verdict fails M
 
   if @commitments.has(id) { fail :id_in_use }
 
-  (low, high) = proposal.range()
   var trial = @envelope
-  trial.shift(proposal.slot, proposal.last_slot(), low, high)
-  prove is_envelope_of(trial, wanted)
-  if trial.first_breach(@battery) is some(breach) {
-    var calls = calls_toward(breach, @commitments)
-    if worst_call(proposal, breach) is some(call) { calls[id] = call }
-    proof worst_calls_are_evidence(@battery, wanted, trial, calls, breach)
-    proof nothing_breaks_sooner(@battery, wanted, trial, breach)
-    return :refused(Refusal { breach, calls })
-  }
-
-  @commitments[id] = proposal
-  @envelope = trial
-  proof fitting_is_safe(@battery, SpecMap.of(@commitments), @envelope)
-  :accepted
+  add(edit trial, proposal)
+  @settle([:propose(id, proposal)], trial)
 }
 
 // Removes the commitment, unless some pattern of calls could then break a limit.
@@ -88,25 +81,126 @@ pub fn Book.cancel(edit self, id: Str) -> Verdict fails Mistake {
 
   commitment = @commitments.get(id) else fail :unknown_id
 
-  (low, high) = commitment.range()
   proof range_covers(SpecMap.of(@commitments), id, commitment)
   var trial = @envelope
-  trial.shift(commitment.slot, commitment.last_slot(), -low, -high)
-  prove is_envelope_of(trial, wanted)
+  remove(edit trial, commitment)
+  @settle([:cancel(id)], trial)
+}
+
+// Takes all of the steps, unless some pattern of calls could then break a limit. Only the book that
+// the last step would leave is judged, but the steps take and free their ids in order.
+pub fn Book.deal(edit self, steps: [Step]) -> Verdict fails BadStep {
+  spec held = SpecMap.of(old @commitments)
+
+  claim terminates
+  claim never panics
+  claim fails == not has_right_ids(held, steps)
+  claim if fails BadStep { index, mistake } { is_first_mistake(held, steps, index, mistake) }
+  claim if succeeds {
+    @is_outcome(old self, after(held, steps), result)
+  } else {
+    identical(self, old self)
+  }
+
+  // This has what each id that the deal has named holds so far. Copying the book's commitments
+  // would make a small deal on a large book slow.
+  var named = Map<Str, Commitment?>(), trial = @envelope
+  for index, step in steps {
+    match step {
+      :propose(id, proposal) => {
+        if holder(id, named, @commitments) is not none {
+          fail BadStep { index, mistake: :id_in_use }
+        }
+
+        add(edit trial, proposal)
+        named[id] = proposal
+      }
+      :cancel(id) => {
+        commitment = holder(id, named, @commitments)
+          else fail BadStep { index, mistake: :unknown_id }
+        remove(edit trial, commitment)
+        named[id] = none
+      }
+    }
+  }
+
+  @settle(steps, trial)
+}
+
+// Takes the steps if the battery can follow the trial, which is the envelope that they would leave.
+fn Book.settle(edit self, steps: [Step], take trial: Envelope) -> Verdict {
+  spec wanted = after(SpecMap.of(old @commitments), steps)
+
+  proved require is_envelope_of(trial, after(SpecMap.of(@commitments), steps))
+
+  claim @is_outcome(old self, wanted, result)
+  claim if is_inside(old trial, old @envelope) { result is :accepted }
+
   if trial.first_breach(@battery) is some(breach) {
-    // Only a firm commitment can be needed by others, so this one isn't among the calls.
-    prove commitment.kind == :firm by { narrower_fits(@battery, @envelope, trial, breach) }
-    calls = calls_toward(breach, @commitments)
+    proof narrower_fits(@battery, @envelope, trial, breach)
+    calls = calls_toward(breach, @commitments, steps)
     proof worst_calls_are_evidence(@battery, wanted, trial, calls, breach)
     proof nothing_breaks_sooner(@battery, wanted, trial, breach)
     return :refused(Refusal { breach, calls })
   }
 
-  _ = @commitments.swap_remove(id)
+  for step in steps {
+    match step {
+      :propose(id, proposal) => @commitments[id] = proposal
+      :cancel(id) => _ = @commitments.swap_remove(id)
+    }
+  }
+
   @envelope = trial
-  prove is_envelope_of(@envelope, SpecMap.of(@commitments))
   proof fitting_is_safe(@battery, SpecMap.of(@commitments), @envelope)
   :accepted
+}
+
+fn holder(
+  id: Str,
+  named: Map<Str, Commitment?>,
+  commitments: Map<Text, Commitment>,
+) -> Commitment? {
+  if named.get(id) is some(latest) { latest } else { commitments.get(id) }
+}
+
+fn add(edit envelope: Envelope, commitment: Commitment) {
+  (low, high) = commitment.range()
+  envelope.shift(commitment.slot, commitment.last_slot(), low, high)
+}
+
+fn remove(edit envelope: Envelope, commitment: Commitment) {
+  (low, high) = commitment.range()
+  envelope.shift(commitment.slot, commitment.last_slot(), -low, -high)
+}
+
+// Returns the commitments that these steps would leave.
+spec fn after(held: Commitments, steps: [Step]) -> Commitments {
+  last = steps.last() else return held
+  before = after(held, steps[..steps.size - 1])
+  match last {
+    :propose(id, proposal) => before.with_entry(id, proposal)
+    :cancel(id) => before.without(id)
+  }
+}
+
+spec fn mistake_in(held: Commitments, step: Step) -> Mistake? {
+  match step {
+    :propose(id, _) => if held.has(id) { :id_in_use } else { none }
+    :cancel(id) => if held.has(id) { none } else { :unknown_id }
+  }
+}
+
+spec fn has_right_ids(held: Commitments, steps: [Step]) -> Bool {
+  every index in 0..steps.size {
+    mistake_in(after(held, steps[..index]), steps[index]) is none
+  }
+}
+
+spec fn is_first_mistake(held: Commitments, steps: [Step], index: Int, mistake: Mistake) -> Bool {
+  0 <= index < steps.size
+    and has_right_ids(held, steps[..index])
+    and mistake_in(after(held, steps[..index]), steps[index]) == mistake
 }
 
 // Returns true if this book and verdict are the right answer to asking the earlier book to hold the
@@ -123,13 +217,20 @@ spec fn Book.is_outcome(self, earlier: Book, wanted: Commitments, verdict: Verdi
   }
 }
 
-// Calls in full every standby that can make the breach worse.
-fn calls_toward(breach: Breach, commitments: Map<Text, Commitment>) -> Calls {
-  claim are_worst_calls(result, SpecMap.of(commitments), breach)
+// Calls in full every standby that can make the breach worse, of those that the steps would leave.
+fn calls_toward(breach: Breach, commitments: Map<Text, Commitment>, steps: [Step]) -> Calls {
+  claim are_worst_calls(result, after(SpecMap.of(commitments), steps), breach)
 
   var calls = Calls()
   for id, commitment in commitments {
     if worst_call(commitment, breach) is some(call) { calls[id] = call }
+  }
+
+  for step in steps {
+    match step {
+      :propose(id, proposal) => if worst_call(proposal, breach) is some(call) { calls[id] = call }
+      :cancel(id) => _ = calls.swap_remove(id)
+    }
   }
 
   calls

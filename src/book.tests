@@ -165,3 +165,74 @@ test "the longest block can end in the last slot" {
   expect_refusal(book.propose("b", firm(:charge, last, 1)), last, :max_energy, 21, ["a"])
   expect book.cancel("a") is :accepted
 }
+
+test "a deal moves a purchase that can be neither canceled nor replaced alone" {
+  var book = book_with(lossless, [
+    ("night", firm(:charge, 2, 10)),
+    ("peak", block(:standby, :discharge, 17, 18, 10)),
+  ])
+  later = firm(:charge, 4, 10)
+  expect book.cancel("night") is :refused(_)
+  expect book.propose("later", later) is :refused(_)
+  expect book.deal([:propose("later", later), :cancel("night")]) is :accepted
+  expect book.commitments.keys().sorted() == ["later", "peak"]
+}
+
+test "a refused deal changes nothing, and its calls are on the book that it would have left" {
+  var book = book_with(lossless, [
+    ("kept", standby(:discharge, 0, 1)),
+    ("dropped", standby(:discharge, 0, 1)),
+    ("amended", standby(:discharge, 0, 1)),
+    ("firmed", standby(:discharge, 0, 1)),
+  ])
+  before = book
+  verdict = book.deal([
+    :propose("undone", standby(:discharge, 0, 1)),
+    :cancel("dropped"),
+    :cancel("amended"),
+    :propose("amended", standby(:discharge, 1, 9)),
+    :cancel("firmed"),
+    :propose("firmed", firm(:discharge, 0, 1)),
+    :cancel("undone"),
+  ])
+  expect_refusal(verdict, 1, :min_energy, -1, ["amended", "kept"])
+  expect verdict is :refused(refusal) and refusal.calls["amended"].power == 9
+  expect book == before
+}
+
+test "a deal's first wrong id is reported, however unsafe the deal is, and nothing changes" {
+  var book = book_with(lossless, [("a", standby(:charge, 1, 1))])
+  before = book
+  huge = firm(:discharge, 0, 99)
+  expect book.deal([
+    :propose("b", huge),
+    :cancel("a"),
+    :cancel("a"),
+    :propose("b", huge),
+  ]) fails BadStep { index: 2, mistake: :unknown_id }
+  expect book.deal([:propose("b", huge), :propose("b", huge)]) fails BadStep {
+    index: 1,
+    mistake: :id_in_use,
+  }
+
+  expect book.deal([:propose("a", huge), :cancel("a")]) fails BadStep {
+    index: 0,
+    mistake: :id_in_use,
+  }
+
+  expect book == before
+  expect book.deal([]) is :accepted
+  expect book == before
+}
+
+test "a deal's steps can add up to more than 64 bits" {
+  charges: List<Step> =
+    List.filled_by(20_000, n => :propose("in{n}", firm(:charge, 0, 1_000_000_000)))
+  discharges: List<Step> =
+    List.filled_by(20_000, n => :propose("out{n}", firm(:discharge, 0, 1_000_000_000)))
+  var book = Book.new(lossless)
+  expect_refusal(book.deal(charges), 0, :max_charge, 20_000_000_000_000, [])
+  expect book.deal(charges + discharges) is :accepted
+  verdict = book.deal(List.filled_by(20_000, n => Step.cancel("in{n}")))
+  expect_refusal(verdict, 0, :max_discharge, 20_000_000_000_000, [])
+}

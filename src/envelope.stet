@@ -11,8 +11,9 @@ import ./battery { Battery, Fraction, Limit, Watts, megawatts, more_power_never_
 // Slots are numbered from 0, and the battery has its starting energy when slot 0 begins.
 pub type Slot = Int where it >= 0
 
-// The least and the most net power in one slot.
-pub data Swing { slot: Slot, low: Watts, high: Watts } where low <= high
+// The least and the most net power in one slot, in watts. A deal is only judged at its end, and ten
+// thousand of its steps can add up to more than 64 bits.
+pub data Swing { slot: Slot, low: i128, high: i128 } where i128.min_value() < low <= high
 
 pub data Breach {
   slot: Slot,
@@ -96,12 +97,12 @@ pub fn Envelope.first_breach(self, battery: Battery) -> Breach? {
       return Breach { slot, limit: :max_discharge, reached: megawatts(-low) }
     }
 
-    fullest += battery.gain(high)
+    fullest += battery.gain(Int(high))
     if fullest > ceiling {
       return Breach { slot, limit: :max_energy, reached: battery.megawatt_hours(fullest) }
     }
 
-    emptiest += battery.gain(low)
+    emptiest += battery.gain(Int(low))
     if emptiest < floor {
       return Breach { slot, limit: :min_energy, reached: battery.megawatt_hours(emptiest) }
     }
@@ -132,7 +133,7 @@ pub spec fn Envelope.high(self, slot: Int) -> Int {
 
 // Returns true if the slot's shifted range is still one that a Swing can hold.
 pub spec fn Envelope.can_shift(self, slot: Int, low: Int, high: Int) -> Bool {
-  -2_000_000_000_000_000 <= @low(slot) + low <= @high(slot) + high <= 2_000_000_000_000_000
+  -(1 << 127) < @low(slot) + low <= @high(slot) + high < 1 << 127
 }
 
 pub spec fn Envelope.power(self, edge: Edge, slot: Int) -> Int {
