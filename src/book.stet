@@ -60,9 +60,11 @@ pub fn Book.propose(edit self, id: Str, proposal: Commitment) -> Verdict fails M
 
   if @commitments.has(id) { fail :id_in_use }
 
-  var trial = @envelope
-  add(edit trial, proposal)
-  @settle([:propose(id, proposal)], trial)
+  // Undoing a refused change is much quicker than trying each one on a copy of the envelope.
+  add(edit @envelope, proposal)
+  verdict = settle(@battery, edit @commitments, [:propose(id, proposal)], @envelope)
+  if verdict is :refused(_) { remove(edit @envelope, proposal) }
+  verdict
 }
 
 // Removes the commitment, unless some pattern of calls could then break a limit.
@@ -82,9 +84,14 @@ pub fn Book.cancel(edit self, id: Str) -> Verdict fails Mistake {
   commitment = @commitments.get(id) else fail :unknown_id
 
   proof range_covers(SpecMap.of(@commitments), id, commitment)
-  var trial = @envelope
-  remove(edit trial, commitment)
-  @settle([:cancel(id)], trial)
+  remove(edit @envelope, commitment)
+  verdict = settle(@battery, edit @commitments, [:cancel(id)], @envelope)
+  if verdict is :refused(refusal) {
+    proof narrower_fits(@battery, old @envelope, @envelope, refusal.breach)
+    add(edit @envelope, commitment)
+  }
+
+  verdict
 }
 
 // Takes all of the steps, unless some pattern of calls could then break a limit. Only the book that
@@ -124,35 +131,37 @@ pub fn Book.deal(edit self, steps: [Step]) -> Verdict fails BadStep {
     }
   }
 
-  @settle(steps, trial)
+  verdict = settle(@battery, edit @commitments, steps, trial)
+  if verdict is :accepted { @envelope = trial }
+  verdict
 }
 
 // Takes the steps if the battery can follow the trial, which is the envelope that they would leave.
-fn Book.settle(edit self, steps: [Step], take trial: Envelope) -> Verdict {
-  spec wanted = after(SpecMap.of(old @commitments), steps)
+fn settle(
+  battery: Battery,
+  edit commitments: Map<Text, Commitment>,
+  steps: [Step],
+  trial: Envelope,
+) -> Verdict {
+  spec wanted = after(SpecMap.of(old commitments), steps)
 
-  proved require is_envelope_of(trial, after(SpecMap.of(@commitments), steps))
+  proved require is_envelope_of(trial, after(SpecMap.of(commitments), steps))
 
-  claim @is_outcome(old self, wanted, result)
-  claim if is_inside(old trial, old @envelope) { result is :accepted }
-
-  if trial.first_breach(@battery) is some(breach) {
-    proof narrower_fits(@battery, @envelope, trial, breach)
-    calls = calls_toward(breach, @commitments, steps)
-    proof worst_calls_are_evidence(@battery, wanted, trial, calls, breach)
-    proof nothing_breaks_sooner(@battery, wanted, trial, breach)
+  if trial.first_breach(battery) is some(breach) {
+    calls = calls_toward(breach, commitments, steps)
+    proof worst_calls_are_evidence(battery, wanted, trial, calls, breach)
+    proof nothing_breaks_sooner(battery, wanted, trial, breach)
     return :refused(Refusal { breach, calls })
   }
 
   for step in steps {
     match step {
-      :propose(id, proposal) => @commitments[id] = proposal
-      :cancel(id) => _ = @commitments.swap_remove(id)
+      :propose(id, proposal) => commitments[id] = proposal
+      :cancel(id) => _ = commitments.swap_remove(id)
     }
   }
 
-  @envelope = trial
-  proof fitting_is_safe(@battery, SpecMap.of(@commitments), @envelope)
+  proof fitting_is_safe(battery, SpecMap.of(commitments), trial)
   :accepted
 }
 
