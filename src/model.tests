@@ -1,7 +1,8 @@
 // Compares the book with a model that tries every pattern of calls in whole megawatts, partial ones
 // too. The model is written from the spec, and does its own arithmetic in ordinary fractions.
+import random
 import ./battery { Battery, Efficiency, Limit, MegawattHours, Megawatts }
-import ./book { Book, Refusal }
+import ./book as library { BadStep, Book, Mistake, Refusal }
 import ./commitments { Commitment, Direction, Kind }
 
 const slots = 3
@@ -40,6 +41,7 @@ pub table Id | spelling: Str {
 pub data Span { first: EarlySlot, last: EarlySlot } where first <= last
 pub data Promise { kind: Kind, direction: Direction, span: Span, megawatts: Small }
 pub type Step = propose(Id, Promise) | cancel(Id)
+pub type Order = single(Step) | deal(List<Step>)
 
 pub data Ratio { top: Int, bottom: Int }
 
@@ -183,30 +185,79 @@ fn Promise.commitment(self) -> Commitment {
   }
 }
 
-fn expect_agreement(world: World, steps: [Step]) {
-  var book = Book.new(world.battery()), promises = Map<Text, Promise>()
-  for step in steps {
-    var wanted = promises
-    verdict = match step {
-      :propose(id, promise) => {
-        if wanted.put(id.spelling, promise) is not none {
-          expect book.propose(id.spelling, promise.commitment()) fails :id_in_use
-          continue
-        }
+pub fn Order.steps(self) -> List<Step> {
+  match self {
+    :single(step) => [step]
+    :deal(steps) => steps
+  }
+}
 
-        book.propose(id.spelling, promise.commitment())
-      }
-      :cancel(id) => {
-        if wanted.swap_remove(id.spelling) is none {
-          expect book.cancel(id.spelling) fails :unknown_id
-          continue
-        }
+// Takes the steps in order, up to the first whose id is wrong, and returns where that one is.
+pub fn take_steps(edit promises: Map<Text, Promise>, steps: [Step]) -> Int? {
+  for index, step in steps {
+    is_wrong = match step {
+      :propose(id, promise) => promises.put(id.spelling, promise) is not none
+      :cancel(id) => promises.swap_remove(id.spelling) is none
+    }
 
-        book.cancel(id.spelling)
+    if is_wrong { return index }
+  }
+
+  none
+}
+
+// Most generated deals have a wrong id, and so aren't judged. This makes every id right, by
+// canceling one that's in use before it's proposed, and leaving out other cancellations.
+pub fn with_right_ids(world: World, orders: [Order]) -> List<Order> {
+  var promises = Map<Text, Promise>(), mended = List<Order>()
+  for order in orders {
+    var wanted = promises, steps = List<Step>()
+    for step in order.steps() {
+      (:propose(id, _) | :cancel(id)) = step
+      if wanted.swap_remove(id.spelling) is not none { steps.push(:cancel(id)) }
+      if step is :propose(_, promise) {
+        wanted[id.spelling] = promise
+        steps.push(step)
       }
     }
 
-    match verdict {
+    mended.push(if order is :single(_) and steps is [step] { :single(step) } else { :deal(steps) })
+    if first_unsafe_slot(world, wanted) is none { promises = wanted }
+  }
+
+  mended
+}
+
+fn ask(edit book: Book, order: Order) -> library.Verdict fails BadStep {
+  match order {
+    :single(:propose(id, promise)) => book.propose(id.spelling, promise.commitment())
+    :single(:cancel(id)) => book.cancel(id.spelling)
+    :deal(steps) => book.deal(steps.map(step => match step {
+      :propose(id, promise) => library.Step.propose(id.spelling, promise.commitment())
+      :cancel(id) => library.Step.cancel(id.spelling)
+    }))
+  } catch Mistake(mistake) {
+    fail BadStep { index: 0, mistake }
+  }
+}
+
+// Returns the book that the orders leave.
+fn expect_agreement(world: World, orders: [Order]) -> Book {
+  var book = Book.new(world.battery()), promises = Map<Text, Promise>()
+  for order in orders {
+    var wanted = promises
+    before = book
+    if take_steps(edit wanted, order.steps()) is some(index) {
+      mistake: Mistake = if order.steps()[index] is :cancel(_) { :unknown_id } else { :id_in_use }
+      _ = ask(edit book, order) catch bad_step {
+        expect bad_step == BadStep { index, mistake } and book == before
+        continue
+      }
+
+      panic("a wrong id was let through")
+    }
+
+    match ask(edit book, order) {
       :accepted => {
         expect first_unsafe_slot(world, wanted) is none
         promises = wanted
@@ -214,16 +265,29 @@ fn expect_agreement(world: World, steps: [Step]) {
       :refused(refusal) => {
         expect first_unsafe_slot(world, wanted) == refusal.breach.slot
         expect_real(refusal, world, wanted)
+        expect book == before
       }
     }
 
     expect book.commitments
       == Map.of_pairs(promises.map((id, promise) => (id, promise.commitment())))
   }
+
+  book
 }
 
-test "the book agrees with trying every pattern of calls" (world: World, steps: List<Step>) {
-  expect_agreement(world, steps)
+test "the book agrees with trying every pattern of calls" (world: World, orders: List<Order>) {
+  _ = expect_agreement(world, orders)
+  _ = expect_agreement(world, with_right_ids(world, orders))
+}
+
+test "one deal restores a book, in any order" (world: World, orders: List<Order>, seed: u64) {
+  book = expect_agreement(world, with_right_ids(world, orders))
+  var steps = book.commitments.map((id, commitment) => library.Step.propose(id, commitment))
+  var rng = random.new(seed), restored = Book.new(book.battery)
+  rng.shuffle(edit steps)
+  expect restored.deal(steps) is :accepted
+  expect restored == book
 }
 
 const cramped = World {
@@ -263,7 +327,21 @@ test "the book agrees on canceling the first of any two promises" {
   promises = every_promise()
   for first in promises {
     for second in promises {
-      expect_agreement(world, [:propose(:a, first), :propose(:b, second), :cancel(:a)])
+      steps: List<Step> = [:propose(:a, first), :propose(:b, second), :cancel(:a)]
+      _ = expect_agreement(world, steps.map(step => Order.single(step)))
+    }
+  }
+}
+
+test "the book agrees on any two promises as one deal, and on amending one to the other" {
+  world = each(cramped_worlds)
+  promises = every_promise()
+  for first in promises {
+    for second in promises {
+      _ = expect_agreement(world, [
+        :deal([:propose(:a, first), :propose(:b, second)]),
+        :deal([:cancel(:a), :propose(:a, second)]),
+      ])
     }
   }
 }
