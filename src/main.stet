@@ -7,13 +7,14 @@ import io
 import json
 import system
 import ./battery { Battery }
-import ./book { Book }
+import ./book { Book, Step }
 import ./report
-import ./requests { Request }
+import ./requests { Order, Request }
 
 // Accepts or refuses a grid battery's commitments. BATTERY is a JSON file of its limits. Each line
 // of REQUESTS, or of standard input, is `propose ID firm|standby charge|discharge SLOT MW` or
-// `cancel ID`.
+// `cancel ID`. SLOT may be a block, FIRST-LAST. The requests between the lines `deal NAME` and
+// `end` are accepted or refused together.
 data Options { battery: cli.File, requests: cli.File? }
 
 Options is cli.Cli { battery as "BATTERY", requests as "REQUESTS" }
@@ -45,31 +46,45 @@ fn main() -> u8 {
 }
 
 // Returns true if any request was a mistake.
-fn print_verdicts(battery: Battery, batch: [Request]) -> Bool {
+fn print_verdicts(battery: Battery, batch: [Order]) -> Bool {
   claim fails == (io.with_stdout failed _)
 
-  // No request is passed over.
+  // No request or deal is passed over.
   claim if succeeds {
-    Book.propose.calls.size + Book.cancel.calls.size == batch.size
+    Book.propose.calls.size + Book.cancel.calls.size + Book.deal.calls.size == batch.size
   }
 
   var book = Book.new(battery), has_mistake = false
   io.with_stdout(
-    print => for request in batch {
-      verdict = match request.action {
-        :propose(proposal) => book.propose(request.id, proposal)
-        :cancel => book.cancel(request.id)
-      } catch mistake {
-        has_mistake = true
-        print(report.mistake_text(request, mistake))
-        continue
+    print => for order in batch {
+      verdict = match order {
+        :single(request) => match request.action {
+          :propose(proposal) => book.propose(request.id, proposal)
+          :cancel => book.cancel(request.id)
+        } catch mistake {
+          has_mistake = true
+          print(report.mistake_text(order, mistake))
+          continue
+        }
+        :deal(deal) => book.deal(deal.steps.map(step_for)) catch bad_step {
+          has_mistake = true
+          print(report.bad_step_text(deal, bad_step))
+          continue
+        }
       }
 
-      print(report.verdict_text(request, verdict, battery))
+      print(report.verdict_text(order, verdict, battery))
     }
   )
 
   has_mistake
+}
+
+fn step_for(request: Request) -> Step {
+  match request.action {
+    :propose(proposal) => :propose(request.id, proposal)
+    :cancel => :cancel(request.id)
+  }
 }
 
 fn bad_input(message: Str) -> u8 { io.report(2, "envelope: {system.unquoted_line(message)}") }

@@ -143,3 +143,143 @@ test "nothing is decided if a block is too long" with scenarios {
     rejected("line 2: a block must run forwards, and cover at most 40000 slots"),
   )
 }
+
+test "a deal moves a purchase that a later promise needs" with scenarios {
+  input = """
+    propose night firm charge 2-3 10
+    propose peak standby discharge 17-18 7.2
+    cancel night
+    propose later firm charge 4-5 10
+    deal move
+      propose later firm charge 4-5 10
+      cancel night
+    end
+    cancel later
+    """
+  stdout = """
+    line 1: propose night: accepted
+    line 2: propose peak: accepted
+    line 3: cancel night: refused: slot 17 would end with -7 MWh, below the limit of 2 MWh
+      if peak is called to discharge 7.2 MW in slot 17
+    line 4: propose later: refused: slot 4 would end with 29 MWh, above the limit of 20 MWh
+      with no standby called
+    line 5: deal move: accepted
+    line 9: cancel later: refused: slot 17 would end with -7 MWh, below the limit of 2 MWh
+      if peak is called to discharge 7.2 MW in slot 17
+
+    """
+  expect_run(2, input, CommandResult { stdout })
+}
+
+test "a deal sells a two-way block whole, or amends one" with scenarios {
+  input = """
+    deal dc
+    propose down standby charge 0-3 2
+    propose up standby discharge 0-3 2
+    end
+    deal dc
+    propose down standby charge 0-3 1.6
+
+    # The most that fits.
+    propose up standby discharge 0-3 1.6
+    end
+    deal down
+    cancel down
+    propose down standby charge 1-6 3
+    end
+    propose top firm charge 4 5
+    cancel down
+    propose top firm charge 4 5
+    """
+  stdout = """
+    line 1: deal dc: refused: slot 3 would end with 0 MWh, below the limit of 2 MWh
+      if up is called to discharge 2 MW in slots 0-3
+    line 5: deal dc: accepted
+    line 11: deal down: refused: slot 4 would end with 20.8 MWh, above the limit of 20 MWh
+      if down is called to charge 3 MW in slots 1-4
+    line 15: propose top: refused: slot 4 would end with 20.26 MWh, above the limit of 20 MWh
+      if down is called to charge 1.6 MW in slots 0-3
+    line 16: cancel down: accepted
+    line 17: propose top: accepted
+
+    """
+  expect_run(10, input, CommandResult { stdout })
+}
+
+test "a deal's first wrong id is reported, and the rest is still decided" with scenarios {
+  input = """
+    propose a standby discharge 1 1
+    deal one
+    propose big firm discharge 0 99
+    cancel a
+    cancel a
+    cancel nobody
+    end
+    deal two
+    propose b firm charge 0 1
+    propose b firm charge 1 1
+    end
+    deal empty
+    end
+    deal undone
+    propose big firm discharge 0 99
+    cancel big
+    end
+    cancel b
+    cancel a
+    """
+  stdout = """
+    line 1: propose a: accepted
+    line 2: deal one: error: line 5: no commitment has that id
+    line 8: deal two: error: line 10: a commitment already has that id
+    line 12: deal empty: accepted
+    line 14: deal undone: accepted
+    line 18: cancel b: error: no commitment has that id
+    line 19: cancel a: accepted
+
+    """
+  expect_run(10, input, CommandResult { exit_code: 1, stdout })
+}
+
+test "a deal restores a book whose commitments rely on each other" with scenarios {
+  input = """
+    deal restore
+    propose sale firm discharge 5-6 12
+    propose offset firm charge 4-6 10
+    propose trickle standby charge 10-40009 0.0003
+    end
+    propose last standby charge 9223372036854775805-9223372036854775807 2
+    cancel offset
+    """
+  stdout = """
+    line 1: deal restore: accepted
+    line 6: propose last: refused: slot 9223372036854775806 would end with 20.4 MWh, above the limit of 20 MWh
+      if trickle is called to charge 0.0003 MW in slots 10-40009
+      if last is called to charge 2 MW in slots 9223372036854775805-9223372036854775806
+    line 7: cancel offset: refused: slot 5 would discharge at 12 MW, above the limit of 10 MW
+      with no standby called
+
+    """
+  expect_run(2, input, CommandResult { stdout })
+}
+
+test "nothing is decided unless each deal has its own end" with scenarios {
+  (input, message) = each(
+    (
+      "propose a firm charge 0 1\ndeal cut\npropose b firm charge 1 1\n",
+      "line 2: this deal is never closed by `end`",
+    ),
+    (
+      "deal outer\npropose a firm charge 0 1\ndeal inner\nend\nend\n",
+      "line 3: a deal can't be opened inside another",
+    ),
+    ("propose a firm charge 0 1\nend\n", "line 2: there's no open deal to end"),
+  )
+  expect_run(10, input, rejected(message))
+}
+
+test "a deal's name is printed as an id is" with scenarios {
+  expect_run(10, "deal \u{1b}cÜ#\nend", CommandResult {
+    stdout: "line 1: deal \u{fffd}cÜ#: accepted\n",
+  })
+}

@@ -4,35 +4,45 @@ must only panic explicitly
 
 import printf
 import ./battery { Battery, Fraction }
-import ./book { Mistake, Refusal, Verdict }
+import ./book { BadStep, Mistake, Refusal, Verdict }
 import ./commitments { Call }
-import ./requests { Request }
+import ./requests { Deal, Order, Request }
 
-pub fn verdict_text(request: Request, verdict: Verdict, battery: Battery) -> Text {
+pub fn verdict_text(order: Order, verdict: Verdict, battery: Battery) -> Text {
   match verdict {
-    :accepted => "{heading(request)}: accepted\n"
+    :accepted => "{heading(order)}: accepted\n"
     :refused(refusal) => {
-      "{heading(request)}: refused: {breach_text(refusal, battery)}\n{calls_text(refusal)}"
+      "{heading(order)}: refused: {breach_text(refusal, battery)}\n{calls_text(refusal)}"
     }
   }
 }
 
-pub fn mistake_text(request: Request, mistake: Mistake) -> Text {
-  reason = match mistake {
+pub fn mistake_text(order: Order, mistake: Mistake) -> Text {
+  "{heading(order)}: error: {reason_text(mistake)}\n"
+}
+
+pub fn bad_step_text(deal: Deal, bad_step: BadStep) -> Text {
+  proved require 0 <= bad_step.index < deal.steps.size
+
+  step = deal.steps[bad_step.index]
+  "{heading(:deal(deal))}: error: line {step.line_number}: {reason_text(bad_step.mistake)}\n"
+}
+
+fn reason_text(mistake: Mistake) -> Str {
+  match mistake {
     :id_in_use => "a commitment already has that id"
     :unknown_id => "no commitment has that id"
   }
-
-  "{heading(request)}: error: {reason}\n"
 }
 
-fn heading(request: Request) -> Text {
-  verb = match request.action {
-    :propose(_) => "propose"
-    :cancel => "cancel"
+fn heading(order: Order) -> Text {
+  (line_number, verb, name): (Int, Str, Str) = match order {
+    :single(Request { line_number, id, action: :propose(_) }) => (line_number, "propose", id)
+    :single(Request { line_number, id, action: :cancel }) => (line_number, "cancel", id)
+    :deal(Deal { line_number, name, .. }) => (line_number, "deal", name)
   }
 
-  "line {request.line_number}: {verb} {printf.replace_control_chars(request.id)}"
+  "line {line_number}: {verb} {printf.replace_control_chars(name)}"
 }
 
 fn breach_text(refusal: Refusal, battery: Battery) -> Text {

@@ -7,9 +7,10 @@ import ./samples { lossless }
 // Returns what's said about the last of these requests.
 fn last_verdict(battery: Battery, lines: [Str]) -> Text {
   var book = Book.new(battery), text = ""
-  for request in requests.parse(lines.join("\n")) {
-    :propose(proposal) = request.action else panic("these tests only propose")
-    text = verdict_text(request, book.propose(request.id, proposal), battery)
+  for order in requests.parse(lines.join("\n")) {
+    :single(Request { id, action: :propose(proposal), .. }) =
+      order else panic("these tests only propose")
+    text = verdict_text(order, book.propose(id, proposal), battery)
   }
 
   text

@@ -3,7 +3,7 @@
 //     propose ID firm|standby charge|discharge SLOT MW
 //     cancel ID
 //
-// SLOT may be a block, FIRST-LAST.
+// SLOT may be a block, FIRST-LAST. The requests between `deal NAME` and `end` are a deal's steps.
 
 must only panic explicitly
 
@@ -14,49 +14,79 @@ import ./envelope { Slot }
 
 pub type Action = propose(Commitment) | cancel
 pub data Request { line_number: Int, id: Str, action: Action }
+pub data Deal { line_number: Int, name: Str, steps: List<Request>, end_line_number: Int }
+
+// What gets one verdict.
+pub type Order = single(Request) | deal(Deal)
+
+type Line = request(Str, Action) | deal(Str) | end
 
 pub table Problem | message: LogLine {
   bad_ending      | "a line must end with LF or CR LF, and not with CR alone or another line break"
-  bad_form        | "expected `propose ID KIND DIRECTION SLOT MW` or `cancel ID`"
+  bad_form        | "expected `propose ID KIND DIRECTION SLOT MW` or `cancel ID`, or `deal NAME` or `end`"
   bad_kind        | "the kind must be firm or standby"
   bad_direction   | "the direction must be charge or discharge"
   bad_slot        | "the slot must be a whole number from 0 to 2^63 - 1, or a block FIRST-LAST"
   bad_block       | "a block must run forwards, and cover at most 40000 slots"
   bad_power       | "the power must be from 0 to 1000000000 MW, with at most 6 decimal places"
+  nested_deal     | "a deal can't be opened inside another"
+  stray_end       | "there's no open deal to end"
+  unclosed_deal   | "this deal is never closed by `end`"
 }
 
 pub data BadLine { line_number: Int, problem: Problem }
 
-pub fn parse(text: Str) -> List<Request> fails BadLine {
+pub fn parse(text: Str) -> List<Order> fails BadLine {
   spec lines = text.lines()
 
-  // No request is dropped, repeated or moved, and each is what its line says.
+  // No request is dropped, repeated or moved, into a deal or out of one, and each is what its line
+  // says.
   claim if succeeds {
-    result.map(request => request.line_number - 1)
+    result.flat_map(order => line_indexes(order))
       == range_list(0, lines.size).filter(index => not may_be_skipped(lines[index]))
   }
 
   claim if succeeds {
-    every request in result {
-      lines.get(request.line_number - 1) is some(line) and says(line, request.id, request.action)
-    }
+    every order in result { is_order_in(lines, order) }
   }
 
-  // A file is rejected just when one of its lines is wrong.
-  claim fails == any line in lines { is_wrong(line) }
+  // A file is rejected just when one of its lines is wrong, or its deals and ends don't pair up.
+  claim fails == ((any line in lines { is_wrong(line) }) or not are_paired(lines))
 
-  var requests = List<Request>()
+  var orders = List<Order>(), steps = List<Request>()
+  var opening: (Int, Str)? = none  // The open deal's line number and name.
   for index, line in text.lines() {
     line_number = index + 1
 
     // An editor may show this as several lines, and a comment on the first would hide the rest.
     if has_inner_break(line) { fail BadLine { line_number, problem: :bad_ending } }
     if line.is_blank() or line.trim_start().starts_with("#") { continue }
-    (id, action) = parse_line(line) catch problem { fail BadLine { line_number, problem } }
-    requests.push(Request { line_number, id, action })
+    parsed = parse_line(line) catch problem { fail BadLine { line_number, problem } }
+    match parsed {
+      :request(id, action) => {
+        request = Request { line_number, id, action }
+        if opening is none { orders.push(:single(request)) } else { steps.push(request) }
+      }
+      :deal(name) => {
+        if opening is not none { fail BadLine { line_number, problem: :nested_deal } }
+        opening = (line_number, name)
+      }
+      :end => {
+        (opened_at, name) = opening.take() else fail BadLine { line_number, problem: :stray_end }
+        deal = Deal {
+          line_number: opened_at,
+          name,
+          steps: steps.take(),
+          end_line_number: line_number,
+        }
+
+        orders.push(:deal(deal))
+      }
+    }
   }
 
-  requests
+  if opening is some((line_number, _)) { fail BadLine { line_number, problem: :unclosed_deal } }
+  orders
 }
 
 fn has_inner_break(line: Str) -> Bool {
@@ -65,18 +95,28 @@ fn has_inner_break(line: Str) -> Bool {
     .any(c => c is '\r' | '\u{b}' | '\u{c}' | '\u{85}' | '\u{2028}' | '\u{2029}')
 }
 
-fn parse_line(line: Str) -> (Str, Action) fails Problem {
-  claim if succeeds { says(line, result.0, result.1) } else { not is_request(line) }
+fn parse_line(line: Str) -> Line fails Problem {
+  claim if succeeds {
+    match result {
+      :request(id, action) => says(line, id, action)
+      :deal(name) => opens_deal(line) and line.words().list()[1] == name
+      :end => ends_deal(line)
+    }
+  } else {
+    not (is_request(line) or opens_deal(line) or ends_deal(line))
+  }
 
   match line.words().list() {
-    ["cancel", id] => (id, :cancel)
+    ["deal", name] => :deal(name)
+    ["end"] => :end
+    ["cancel", id] => :request(id, :cancel)
     ["propose", id, kind_word, direction_word, slots, power_word] => {
       kind = Kind.from_name(kind_word) else fail :bad_kind
       direction = Direction.from_name(direction_word) else fail :bad_direction
       (first, last) = parse_slots(slots) else fail :bad_slot
       slot_count = SlotCount.of(i128(last) - first + 1) else fail :bad_block
       power = parse_power(power_word) else fail :bad_power
-      (id, :propose(Commitment { kind, direction, slot: first, slot_count, power }))
+      :request(id, :propose(Commitment { kind, direction, slot: first, slot_count, power }))
     }
     else => fail :bad_form
   }
@@ -99,7 +139,8 @@ fn parse_power(word: Str) -> Power? { Power.of(try Megawatts.read(word)) }
 spec fn may_be_skipped(line: Str) -> Bool { line.is_blank() or line.trim_start().get(0) == '#' }
 
 spec fn is_wrong(line: Str) -> Bool {
-  is_split(unicode.trim(line)) or not (may_be_skipped(line) or is_request(line))
+  is_split(unicode.trim(line))
+    or not (may_be_skipped(line) or is_request(line) or opens_deal(line) or ends_deal(line))
 }
 
 // Besides LF, these are the characters that Unicode says end a line.
@@ -129,4 +170,48 @@ spec fn says_slots(word: Str, first: Int, last: Int) -> Bool {
   if parsed_int(word) is some(slot) { return first == slot and last == slot }
   (before, after) = word.cut_last('-')
   parsed_int(before) == first and after is some(rest) and parsed_int(rest) == last
+}
+
+spec fn opens_deal(line: Str) -> Bool {
+  words = line.words().list()
+  words.size == 2 and words[0] == "deal"
+}
+
+spec fn ends_deal(line: Str) -> Bool {
+  words = line.words().list()
+  words.size == 1 and words[0] == "end"
+}
+
+// Returns how many deals these lines leave open.
+spec fn depth(lines: [Str]) -> Int {
+  lines.count(line => opens_deal(line)) - lines.count(line => ends_deal(line))
+}
+
+spec fn are_paired(lines: [Str]) -> Bool {
+  depth(lines) == 0 and every count in 0..=lines.size { 0 <= depth(lines[..count]) <= 1 }
+}
+
+spec fn line_indexes(order: Order) -> [Int] {
+  match order {
+    :single(request) => [request.line_number - 1]
+    :deal(deal) => [deal.line_number - 1]
+      + deal.steps.map(step => step.line_number - 1)
+      + [deal.end_line_number - 1]
+  }
+}
+
+spec fn is_request_in(lines: [Str], request: Request) -> Bool {
+  lines.get(request.line_number - 1) is some(line) and says(line, request.id, request.action)
+}
+
+spec fn is_order_in(lines: [Str], order: Order) -> Bool {
+  match order {
+    :single(request) => is_request_in(lines, request)
+    :deal(deal) => lines.get(deal.line_number - 1) is some(first)
+      and opens_deal(first)
+      and first.words().list()[1] == deal.name
+      and deal.steps.all(step => is_request_in(lines, step))
+      and lines.get(deal.end_line_number - 1) is some(last)
+      and ends_deal(last)
+  }
 }

@@ -1,17 +1,22 @@
+fn action_in(line: Str) -> Action {
+  [:single(request)] = parse(line) else panic("that isn't one request")
+  request.action
+}
+
 test "requests are read with their line numbers" {
   proposal = Commitment { kind: :standby, direction: :discharge, slot: 18, power: 2.5 }
   expect parse("# Monday\r\n\n  propose  a\tstandby discharge 18 2.5\r\ncancel a") == [
-    Request { line_number: 3, id: "a", action: :propose(proposal) },
-    Request { line_number: 4, id: "a", action: :cancel },
+    :single(Request { line_number: 3, id: "a", action: :propose(proposal) }),
+    :single(Request { line_number: 4, id: "a", action: :cancel }),
   ]
 }
 
 test "a # only begins a comment at the start of a line" {
   proposal = Commitment { kind: :firm, direction: :discharge, slot: 0, power: 1 }
   expect parse("propose PO#7 firm discharge 0 1\n \t#cancel PO#7\ncancel #7\ncancel PO#") == [
-    Request { line_number: 1, id: "PO#7", action: :propose(proposal) },
-    Request { line_number: 3, id: "#7", action: :cancel },
-    Request { line_number: 4, id: "PO#", action: :cancel },
+    :single(Request { line_number: 1, id: "PO#7", action: :propose(proposal) }),
+    :single(Request { line_number: 3, id: "#7", action: :cancel }),
+    :single(Request { line_number: 4, id: "PO#", action: :cancel }),
   ]
 }
 
@@ -54,6 +59,9 @@ test "a bad line is named, and no number is rounded to fit" {
     ("sell a", :bad_form),
     ("cancel", :bad_form),
     ("cancel a b", :bad_form),
+    ("deal", :bad_form),
+    ("deal a b", :bad_form),
+    ("end a", :bad_form),
     ("cancel a # a comment", :bad_form),
     ("// a comment", :bad_form),
     ("propose a firm charge 1 2 MW", :bad_form),
@@ -90,9 +98,8 @@ test "a bad line is named, and no number is rounded to fit" {
 test "any commitment reads back" (proposal: Commitment) {
   Commitment { kind, direction, slot, power, .. } = proposal
   start = "propose a {kind.name} {direction.name}"
-  expect parse("{start} {slot}-{proposal.last_slot()} {power}")[0].action == :propose(proposal)
-  expect parse("{start} {slot} {power}")[0].action
-    == :propose(Commitment { ..proposal, slot_count: 1 })
+  expect action_in("{start} {slot}-{proposal.last_slot()} {power}") == :propose(proposal)
+  expect action_in("{start} {slot} {power}") == :propose(Commitment { ..proposal, slot_count: 1 })
 }
 
 test "a block includes both of its ends" {
@@ -104,6 +111,36 @@ test "a block includes both of its ends" {
     ("-0", 0, 1),
     ("+5", 5, 1),
   )
-  expect parse("propose a firm charge {slots} 1")[0].action
+  expect action_in("propose a firm charge {slots} 1")
     == :propose(Commitment { kind: :firm, direction: :charge, slot, slot_count, power: 1 })
+}
+
+test "a deal holds the requests up to its end" {
+  text = "cancel a\ndeal end\n  cancel deal\n\n# end\ncancel c\n end \r\ndeal end\nend"
+  steps: List<Request> = [
+    Request { line_number: 3, id: "deal", action: :cancel },
+    Request { line_number: 6, id: "c", action: :cancel },
+  ]
+  expect parse(text) == [
+    :single(Request { line_number: 1, id: "a", action: :cancel }),
+    :deal(Deal { line_number: 2, name: "end", steps, end_line_number: 7 }),
+    :deal(Deal { line_number: 8, name: "end", steps: [], end_line_number: 9 }),
+  ]
+}
+
+test "a deal that's nested, stray or unclosed is named by its line" {
+  (text, line_number, problem): (Str, Int, Problem) = each(
+    ("deal outer\ncancel a\ndeal inner\nend\nend", 3, :nested_deal),
+    ("cancel a\nend", 2, :stray_end),
+    ("deal a\nend\nend\ngarbled", 3, :stray_end),
+    ("deal a\nend\ndeal cut\ncancel a\n", 3, :unclosed_deal),
+    ("deal a\n# end", 1, :unclosed_deal),
+    ("deal a\ngarbled\nend", 2, :bad_form),
+  )
+  _ = parse(text) catch e {
+    expect e == BadLine { line_number, problem }
+    return
+  }
+
+  panic("a bad file was read")
 }
