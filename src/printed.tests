@@ -6,8 +6,8 @@ import ./battery { Limit }
 import ./commitments { Direction }
 import ./main as command
 import ./model {
-  Called, Promise, Ratio, Step, World, cramped_worlds, every_promise, excess, first_unsafe_slot,
-  replay,
+  Called, Order, Promise, Ratio, Step, World, cramped_worlds, every_promise, excess,
+  first_unsafe_slot, replay, take_steps, with_right_ids,
 }
 
 type Amount = Decimal(6)
@@ -36,6 +36,11 @@ fn request_line(step: Step) -> Text {
     }
     :cancel(id) => "cancel {id.spelling}\n"
   }
+}
+
+fn order_lines(order: Order) -> Text {
+  lines = order.steps().map(request_line).join("")
+  if order is :deal(_) { "deal PO#7\n{lines}end\n" } else { lines }
 }
 
 // Returns the first and the last of "slot 2" or "slots 0-2".
@@ -106,25 +111,31 @@ fn expect_replays(reason: Str, details: [Text], world: World, promises: Map<Text
   panic("the refusal doesn't name the earliest slot in danger, and one of the battery's limits")
 }
 
-fn expect_true_output(world: World, steps: [Step], output: Str, exit_code: Int) {
+fn expect_true_output(world: World, orders: [Order], output: Str, exit_code: Int) {
   answers = answers_in(output)
-  expect answers.size == steps.size
+  expect answers.size == orders.size
 
-  var promises = Map<Text, Promise>(), has_mistake = false
-  for index, step in steps {
-    var wanted = promises
-    (subject, is_mistake) = match step {
-      :propose(id, promise) =>
-        ("propose {id.spelling}", wanted.put(id.spelling, promise) is not none)
-      :cancel(id) => ("cancel {id.spelling}", wanted.swap_remove(id.spelling) is none)
+  var promises = Map<Text, Promise>(), has_mistake = false, line_number = 1
+  for index, order in orders {
+    subject = match order {
+      :single(:propose(id, _)) => "propose {id.spelling}"
+      :single(:cancel(id)) => "cancel {id.spelling}"
+      :deal(_) => "deal PO#7"
     }
 
     Answer { headline, details } = answers[index]
-    verdict = headline.strip_prefix("line {index + 1}: {subject}: ")
+    verdict = headline.strip_prefix("line {line_number}: {subject}: ")
       else panic("that answers another request")
-    if is_mistake {
-      holder = if step is :cancel(_) { "no commitment has" } else { "a commitment already has" }
-      expect verdict == "error: {holder} that id" and details.is_empty()
+    var wanted = promises
+    if take_steps(edit wanted, order.steps()) is some(at) {
+      place = if order is :deal(_) { "line {line_number + 1 + at}: " } else { "" }
+      holder = if order.steps()[at] is :cancel(_) {
+        "no commitment has"
+      } else {
+        "a commitment already has"
+      }
+
+      expect verdict == "error: {place}{holder} that id" and details.is_empty()
       has_mistake = true
     } else if verdict.strip_prefix("refused: ") is some(reason) {
       expect_replays(reason, details, world, wanted)
@@ -133,45 +144,52 @@ fn expect_true_output(world: World, steps: [Step], output: Str, exit_code: Int) 
       expect first_unsafe_slot(world, wanted) is none
       promises = wanted
     }
+
+    line_number += order_lines(order).count("\n")
   }
 
   expect exit_code == if has_mistake { 1 } else { 0 }
 }
 
 // Returns the output, once it's been checked.
-fn audit(world: World, steps: [Step]) -> Text {
+fn audit(world: World, orders: [Order]) -> Text {
   scenarios.write_file("battery", json.encode(world.battery()))
-  run = run_command("battery", input: steps.map(request_line).join(""))
+  run = run_command("battery", input: orders.map(order_lines).join(""))
   expect run.stderr == ""
-  expect_true_output(world, steps, run.stdout, run.exit_code)
+  expect_true_output(world, orders, run.stdout, run.exit_code)
   run.stdout
 }
 
-test "every printed verdict is true" (world: World, steps: List<Step>) with scenarios {
-  scenarios.run(command.main, autostart: false, () => { _ = audit(world, steps) })
+test "every printed verdict is true" (world: World, orders: List<Order>) with scenarios {
+  scenarios.run(command.main, autostart: false, () => {
+    _ = audit(world, orders)
+    _ = audit(world, with_right_ids(world, orders))
+  })
 }
 
 test "the printed verdicts on any two promises are true" with scenarios {
   promises = every_promise()
-  var steps = List<Step>()
+  var orders = List<Order>()
   for first in promises {
     for second in promises {
-      // The last two steps leave the book empty for the next pair.
-      steps.extend([
+      // The last two steps leave the book empty for the deals, and those do for the next pair.
+      steps: List<Step> = [
         :propose(:a, first),
         :propose(:b, second),
         :cancel(:a),
         :cancel(:b),
         :cancel(:a),
-      ])
+      ]
+      orders.extend(steps.map(step => Order.single(step)))
+      orders.extend([:deal(steps[..2]), :deal(steps[2..4])])
     }
   }
 
   scenarios.run(command.main, autostart: false, () => {
-    answers = cramped_worlds.flat_map(world => answers_in(audit(world, steps)))
+    answers = cramped_worlds.flat_map(world => answers_in(audit(world, orders)))
 
-    // Each limit was broken by some calls, in a proposal and in a cancellation.
-    for verb in ["propose", "cancel"] {
+    // Each limit was broken by some calls, in a proposal, in a cancellation and in a deal.
+    for verb in ["propose", "cancel", "deal"] {
       for breach in ["would charge", "would discharge", "MWh, above", "MWh, below"] {
         expect answers.any(
           answer => answer.headline.contains(verb)
