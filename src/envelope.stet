@@ -44,6 +44,7 @@ pub fn Envelope.shift(edit self, first: Slot, last: Slot, low: Watts, high: Watt
   // The slots are replaced together, so that the later ones only have to move once.
   from = @position(first)
   var to = from, shifted = List<Swing>()
+  shifted.reserve(last - first + 1)
   for slot in first..=last {
     var held = Swing { slot, low: 0, high: 0 }
     if @swings.get(to) is some(next) and next.slot == slot {
