@@ -6,7 +6,7 @@ part proofs/book
 
 import ./battery { Battery, Limit, more_power_never_stores_less, rank }
 import ./commitments { Call, Calls, Commitment, Direction }
-import ./envelope { Breach, Edge, Envelope, Slot, edge_toward }
+import ./envelope { Breach, Edge, Envelope, Slot, edge_toward, same_ranges_are_identical }
 import ./safety {
   Commitments, Pattern, are_relevant, breaks, call_in, is_evidence, is_first, is_safe, is_worst,
   may_be_called, net_watts, stored, strain, watts_in,
@@ -61,9 +61,18 @@ pub fn Book.propose(edit self, id: Str, proposal: Commitment) -> Verdict fails M
   if @commitments.has(id) { fail :id_in_use }
 
   // Undoing a refused change is much quicker than trying each one on a copy of the envelope.
+  proof sums_have_room(@envelope, SpecMap.of(@commitments))
   add(edit @envelope, proposal)
-  verdict = settle(@battery, edit @commitments, [:propose(id, proposal)], @envelope)
-  if verdict is :refused(_) { remove(edit @envelope, proposal) }
+  steps: [Step; 1] = [:propose(id, proposal)]
+  prove identical(after(SpecMap.of(@commitments), steps), wanted)
+  prove is_envelope_of(@envelope, wanted)
+  verdict = settle(@battery, edit @commitments, steps, @envelope)
+  if verdict is :refused(_) {
+    proof sums_have_room(@envelope, wanted)
+    remove(edit @envelope, proposal)
+    proof same_ranges_are_identical(@envelope, old @envelope)
+  }
+
   verdict
 }
 
@@ -83,12 +92,22 @@ pub fn Book.cancel(edit self, id: Str) -> Verdict fails Mistake {
 
   commitment = @commitments.get(id) else fail :unknown_id
 
-  proof range_covers(SpecMap.of(@commitments), id, commitment)
+  proof sums_have_room(@envelope, SpecMap.of(@commitments))
+  proof range_covers(@envelope, SpecMap.of(@commitments), id, commitment)
   remove(edit @envelope, commitment)
-  verdict = settle(@battery, edit @commitments, [:cancel(id)], @envelope)
+  steps: [Step; 1] = [:cancel(id)]
+  prove identical(after(SpecMap.of(@commitments), steps), wanted)
+  prove is_envelope_of(@envelope, wanted)
+  verdict = settle(@battery, edit @commitments, steps, @envelope)
   if verdict is :refused(refusal) {
-    proof narrower_fits(@battery, old @envelope, @envelope, refusal.breach)
+    // Only a firm commitment can be needed by others.
+    prove commitment.kind == :firm by {
+      narrower_fits(@battery, old @envelope, @envelope, refusal.breach)
+    }
+
+    proof sums_have_room(@envelope, wanted)
     add(edit @envelope, commitment)
+    proof same_ranges_are_identical(@envelope, old @envelope)
   }
 
   verdict
@@ -113,19 +132,33 @@ pub fn Book.deal(edit self, steps: [Step]) -> Verdict fails BadStep {
   // would make a small deal on a large book slow.
   var named = Map<Str, Commitment?>(), trial = @envelope
   for index, step in steps {
+    invariant has_right_ids(held, steps[..index])
+    invariant is_envelope_of(trial, after(held, steps[..index]))
+    invariant every id: Text {
+      holder(id, named, @commitments) == after(held, steps[..index]).get(id)
+    }
+
+    spec so_far = after(held, steps[..index])
+    proof one_more_step(held, steps, index)
+    proof sums_have_room(trial, so_far)
     match step {
       :propose(id, proposal) => {
         if holder(id, named, @commitments) is not none {
           fail BadStep { index, mistake: :id_in_use }
         }
 
+        spec before = trial
         add(edit trial, proposal)
+        proof adding_keeps_envelope(before, trial, so_far, id, proposal)
         named[id] = proposal
       }
       :cancel(id) => {
         commitment = holder(id, named, @commitments)
           else fail BadStep { index, mistake: :unknown_id }
+        proof range_covers(trial, so_far, id, commitment)
+        spec before = trial
         remove(edit trial, commitment)
+        proof removing_keeps_envelope(before, trial, so_far, id, commitment)
         named[id] = none
       }
     }
@@ -147,6 +180,21 @@ fn settle(
 
   proved require is_envelope_of(trial, after(SpecMap.of(commitments), steps))
 
+  claim terminates
+  claim never panics
+  claim if result is :accepted {
+    SpecMap.of(commitments) == wanted
+      and is_envelope_of(trial, SpecMap.of(commitments))
+      and is_safe(battery, SpecMap.of(commitments))
+      and every slot: Slot { trial.fits(battery, slot) }
+  }
+
+  claim if result is :refused(refusal) {
+    identical(commitments, old commitments)
+      and is_justified(refusal, battery, wanted)
+      and trial.shows(battery, refusal.breach)
+  }
+
   if trial.first_breach(battery) is some(breach) {
     calls = calls_toward(breach, commitments, steps)
     proof worst_calls_are_evidence(battery, wanted, trial, calls, breach)
@@ -154,13 +202,17 @@ fn settle(
     return :refused(Refusal { breach, calls })
   }
 
-  for step in steps {
+  for index, step in steps {
+    invariant SpecMap.of(commitments) == after(SpecMap.of(old commitments), steps[..index])
+
+    proof one_more_step(SpecMap.of(old commitments), steps, index)
     match step {
       :propose(id, proposal) => commitments[id] = proposal
       :cancel(id) => _ = commitments.swap_remove(id)
     }
   }
 
+  proof order_is_ignored(trial, wanted, SpecMap.of(commitments))
   proof fitting_is_safe(battery, SpecMap.of(commitments), trial)
   :accepted
 }
@@ -174,22 +226,35 @@ fn holder(
 }
 
 fn add(edit envelope: Envelope, commitment: Commitment) {
+  proved require has_room(envelope)
+
+  claim differs_by(envelope, old envelope, commitment)
+
   (low, high) = commitment.range()
   envelope.shift(commitment.slot, commitment.last_slot(), low, high)
 }
 
 fn remove(edit envelope: Envelope, commitment: Commitment) {
+  proved require has_room(envelope), is_as_wide_as(envelope, commitment)
+
+  claim differs_by(old envelope, envelope, commitment)
+
   (low, high) = commitment.range()
   envelope.shift(commitment.slot, commitment.last_slot(), -low, -high)
 }
 
 // Returns the commitments that these steps would leave.
 spec fn after(held: Commitments, steps: [Step]) -> Commitments {
+  claim result.size() <= held.size() + steps.size
+
   last = steps.last() else return held
-  before = after(held, steps[..steps.size - 1])
-  match last {
-    :propose(id, proposal) => before.with_entry(id, proposal)
-    :cancel(id) => before.without(id)
+  after_step(after(held, steps[..steps.size - 1]), last)
+}
+
+spec fn after_step(held: Commitments, step: Step) -> Commitments {
+  match step {
+    :propose(id, proposal) => held.with_entry(id, proposal)
+    :cancel(id) => held.without(id)
   }
 }
 
@@ -217,13 +282,16 @@ spec fn is_first_mistake(held: Commitments, steps: [Step], index: Int, mistake: 
 spec fn Book.is_outcome(self, earlier: Book, wanted: Commitments, verdict: Verdict) -> Bool {
   match verdict {
     :accepted => @battery == earlier.battery and SpecMap.of(@commitments) == wanted
-    :refused(refusal) => identical(self, earlier)
-      and not is_safe(@battery, wanted)
-      and is_evidence(@battery, wanted, refusal.calls.entry_list(), refusal.breach)
-      and is_first(@battery, wanted, refusal.breach)
-      and is_worst(@battery, wanted, refusal.calls.entry_list(), refusal.breach)
-      and are_relevant(refusal.calls, refusal.breach)
+    :refused(refusal) => identical(self, earlier) and is_justified(refusal, @battery, wanted)
   }
+}
+
+spec fn is_justified(refusal: Refusal, battery: Battery, wanted: Commitments) -> Bool {
+  not is_safe(battery, wanted)
+    and is_evidence(battery, wanted, refusal.calls.entry_list(), refusal.breach)
+    and is_first(battery, wanted, refusal.breach)
+    and is_worst(battery, wanted, refusal.calls.entry_list(), refusal.breach)
+    and are_relevant(refusal.calls, refusal.breach)
 }
 
 // Calls in full every standby that can make the breach worse, of those that the steps would leave.
@@ -235,10 +303,13 @@ fn calls_toward(breach: Breach, commitments: Map<Text, Commitment>, steps: [Step
     if worst_call(commitment, breach) is some(call) { calls[id] = call }
   }
 
-  for step in steps {
+  for index, step in steps {
+    invariant are_worst_calls(calls, after(SpecMap.of(commitments), steps[..index]), breach)
+
+    proof one_more_step(SpecMap.of(commitments), steps, index)
     match step {
-      :propose(id, proposal) => if worst_call(proposal, breach) is some(call) { calls[id] = call }
-      :cancel(id) => _ = calls.swap_remove(id)
+      :propose(id, proposal) if worst_call(proposal, breach) is some(call) => calls[id] = call
+      :propose(id, _) | :cancel(id) => _ = calls.swap_remove(id)
     }
   }
 

@@ -23,7 +23,8 @@ pub data Breach {
 
 // Only slots that may see power are kept, so a distant slot costs no more than a near one.
 pub type Envelope { swings: List<Swing> = [] }
-  claim every i in 0..@swings.size, j in 0..i { @swings[j].slot < @swings[i].slot }
+  claim are_in_order(@swings)
+  claim every swing in @swings { not is_idle(swing) }
 
 pub fn Envelope.new() -> Envelope {
   claim every slot: Int { result.low(slot) == 0 and result.high(slot) == 0 }
@@ -33,7 +34,7 @@ pub fn Envelope.new() -> Envelope {
 
 // Adds these amounts to the bottom and the top of the range, in each slot from first to last.
 pub fn Envelope.shift(edit self, first: Slot, last: Slot, low: Watts, high: Watts) {
-  proved require first <= last
+  proved require 0 <= last - first < Int.max_value()
   proved require every slot in first..=last { @can_shift(slot, low, high) }
 
   claim every slot: Int {
@@ -43,21 +44,36 @@ pub fn Envelope.shift(edit self, first: Slot, last: Slot, low: Watts, high: Watt
 
   // The slots are replaced together, so that the later ones only have to move once.
   from = @position(first)
+  count = last - first + 1
   var to = from, shifted = List<Swing>()
-  shifted.reserve(last - first + 1)
-  for slot in first..=last {
+  shifted.reserve(count)
+  for done in 0..count {
+    invariant from <= to <= @swings.size
+    invariant every at in 0..@swings.size { (at < to) == (@swings[at].slot < first + done) }
+    invariant are_in_order(shifted)
+    invariant every swing in shifted { first <= swing.slot < first + done and not is_idle(swing) }
+    invariant every slot in first..first + done {
+      low_in(shifted, slot) == @low(slot) + low and high_in(shifted, slot) == @high(slot) + high
+    }
+
+    slot = first + done
     var held = Swing { slot, low: 0, high: 0 }
     if @swings.get(to) is some(next) and next.slot == slot {
       held = next
       to += 1
     }
 
+    prove held.low == @low(slot) and held.high == @high(slot)
+    prove @can_shift(slot, low, high)
     swing = Swing { slot, low: held.low + low, high: held.high + high }
-    if swing.low != 0 or swing.high != 0 { shifted.push(swing) }
+    if not is_idle(swing) { shifted.push(swing) }
   }
 
+  proof splice_keeps_the_rest(@swings, from, to, shifted, first, last)
   @swings.replace_range(from, to, shifted)
 }
+
+fn is_idle(swing: Swing) -> Bool { swing.low == 0 and swing.high == 0 }
 
 // Returns where this slot is in the list, or where it would go.
 fn Envelope.position(self, slot: Slot) -> Int {
@@ -124,13 +140,21 @@ pub fn Envelope.first_breach(self, battery: Battery) -> Breach? {
 
 pub spec type Edge = bottom | top
 
-pub spec fn Envelope.low(self, slot: Int) -> Int {
-  @swings.sum(swing => if swing.slot == slot { swing.low } else { 0 })
+spec fn are_in_order(swings: [Swing]) -> Bool {
+  every i in 0..swings.size, j in 0..i { swings[j].slot < swings[i].slot }
 }
 
-pub spec fn Envelope.high(self, slot: Int) -> Int {
-  @swings.sum(swing => if swing.slot == slot { swing.high } else { 0 })
+spec fn low_in(swings: [Swing], slot: Int) -> Int {
+  swings.sum(swing => if swing.slot == slot { swing.low } else { 0 })
 }
+
+spec fn high_in(swings: [Swing], slot: Int) -> Int {
+  swings.sum(swing => if swing.slot == slot { swing.high } else { 0 })
+}
+
+pub spec fn Envelope.low(self, slot: Int) -> Int { low_in(@swings, slot) }
+
+pub spec fn Envelope.high(self, slot: Int) -> Int { high_in(@swings, slot) }
 
 // Returns true if the slot's shifted range is still one that a Swing can hold.
 pub spec fn Envelope.can_shift(self, slot: Int, low: Int, high: Int) -> Bool {
@@ -194,4 +218,52 @@ proof fn idle_slots_fit(envelope: Envelope, battery: Battery, from: Int, to: Int
   claim every slot in from..to { envelope.fits(battery, slot) }
 
   if from < to { idle_slots_fit(envelope, battery, from, to - 1) }
+}
+
+proof fn splice_keeps_the_rest(
+  swings: [Swing],
+  from: Int,
+  to: Int,
+  middle: [Swing],
+  first: Int,
+  last: Int,
+) {
+  require 0 <= from <= to <= swings.size
+  require every at in 0..swings.size { (from <= at < to) == (first <= swings[at].slot <= last) }
+  require every swing in middle { first <= swing.slot <= last }
+
+  spec spliced = swings[..from] + middle + swings[to..]
+  claim every slot: Int {
+    source = if first <= slot <= last { middle } else { swings }
+    low_in(spliced, slot) == low_in(source, slot)
+      and high_in(spliced, slot) == high_in(source, slot)
+  }
+}
+
+// There's only one way to hold a set of ranges, so undoing a shift leaves no trace.
+pub proof fn same_ranges_are_identical(a: Envelope, b: Envelope) {
+  require every slot: Int { a.low(slot) == b.low(slot) and a.high(slot) == b.high(slot) }
+
+  claim identical(a, b)
+
+  swings_are_found(a, b)
+  swings_are_found(b, a)
+  prove a.swings == b.swings by {
+    same_members_sorted(a.swings, b.swings, (x, y) => x.slot < y.slot)
+  }
+}
+
+proof fn swings_are_found(a: Envelope, b: Envelope) {
+  require every slot: Int { a.low(slot) == b.low(slot) and a.high(slot) == b.high(slot) }
+
+  claim every swing in a.swings { b.swings.has(swing) }
+
+  prove every swing in a.swings { b.swings.has(swing) } by {
+    prove a.low(swing.slot) == swing.low and a.high(swing.slot) == swing.high
+    if b.swings.find_where(other => other.slot == swing.slot) is some(at) {
+      prove b.low(swing.slot) == b.swings[at].low and b.high(swing.slot) == b.swings[at].high
+    } else {
+      prove b.low(swing.slot) == 0 and b.high(swing.slot) == 0
+    }
+  }
 }

@@ -56,6 +56,21 @@ pub fn parse(text: Str) -> List<Order> fails BadLine {
   var orders = List<Order>(), steps = List<Request>()
   var opening: (Int, Str)? = none  // The open deal's line number and name.
   for index, line in text.lines() {
+    invariant orders.flat_map(order => line_indexes(order)) + open_indexes(opening, steps)
+      == range_list(0, index).filter(at => not may_be_skipped(lines[at]))
+    invariant every order in orders { is_order_in(lines, order) }
+    invariant every step in steps { is_request_in(lines, step) }
+    invariant if opening is some((opened_at, name)) {
+      is_opening_in(lines, opened_at, name)
+    } else {
+      steps.is_empty()
+    }
+
+    invariant depth(lines[..index]) == if opening is none { 0 } else { 1 }
+    invariant every count in 0..=index { 0 <= depth(lines[..count]) <= 1 }
+    invariant every earlier in lines[..index] { not is_wrong(earlier) }
+
+    proof one_more_line(lines, index)
     line_number = index + 1
 
     // An editor may show this as several lines, and a comment on the first would hide the rest.
@@ -96,6 +111,8 @@ fn has_inner_break(line: Str) -> Bool {
 }
 
 fn parse_line(line: Str) -> Line fails Problem {
+  proved require not may_be_skipped(line)
+
   claim if succeeds {
     match result {
       :request(id, action) => says(line, id, action)
@@ -174,12 +191,12 @@ spec fn says_slots(word: Str, first: Int, last: Int) -> Bool {
 
 spec fn opens_deal(line: Str) -> Bool {
   words = line.words().list()
-  words.size == 2 and words[0] == "deal"
+  not may_be_skipped(line) and words.size == 2 and words[0] == "deal"
 }
 
 spec fn ends_deal(line: Str) -> Bool {
   words = line.words().list()
-  words.size == 1 and words[0] == "end"
+  not may_be_skipped(line) and words.size == 1 and words[0] == "end"
 }
 
 // Returns how many deals these lines leave open.
@@ -204,14 +221,30 @@ spec fn is_request_in(lines: [Str], request: Request) -> Bool {
   lines.get(request.line_number - 1) is some(line) and says(line, request.id, request.action)
 }
 
+spec fn is_opening_in(lines: [Str], line_number: Int, name: Str) -> Bool {
+  lines.get(line_number - 1) is some(line) and opens_deal(line) and line.words().list()[1] == name
+}
+
 spec fn is_order_in(lines: [Str], order: Order) -> Bool {
   match order {
     :single(request) => is_request_in(lines, request)
-    :deal(deal) => lines.get(deal.line_number - 1) is some(first)
-      and opens_deal(first)
-      and first.words().list()[1] == deal.name
+    :deal(deal) => is_opening_in(lines, deal.line_number, deal.name)
       and deal.steps.all(step => is_request_in(lines, step))
       and lines.get(deal.end_line_number - 1) is some(last)
       and ends_deal(last)
   }
+}
+
+// Returns the lines that have been read of the open deal, if there is one.
+spec fn open_indexes(opening: (Int, Str)?, steps: [Request]) -> [Int] {
+  (line_number, _) = opening else return []
+  [line_number - 1] + steps.map(step => step.line_number - 1)
+}
+
+proof fn one_more_line(lines: [Str], index: Int) {
+  require 0 <= index < lines.size
+
+  claim depth(lines[..index + 1])
+    == depth(lines[..index]) + Int(opens_deal(lines[index])) - Int(ends_deal(lines[index]))
+  claim if are_paired(lines) { 0 <= depth(lines[..index + 1]) <= 1 }
 }

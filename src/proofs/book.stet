@@ -97,13 +97,110 @@ proof fn nothing_breaks_sooner(
   }
 }
 
-// A slot's range is at least as wide as that of any one commitment in it.
-proof fn range_covers(commitments: Commitments, id: Text, commitment: Commitment) {
-  require commitments.get(id) == commitment
+// Returns true if the first envelope is the second with this commitment added.
+spec fn differs_by(more: Envelope, less: Envelope, commitment: Commitment) -> Bool {
+  every slot: Int {
+    more.low(slot) == less.low(slot) + share(commitment, :bottom, slot)
+      and more.high(slot) == less.high(slot) + share(commitment, :top, slot)
+  }
+}
 
-  spec slot = commitment.slot
-  claim share(commitment, :top, slot) - share(commitment, :bottom, slot)
-    <= total(commitments, :top, slot) - total(commitments, :bottom, slot)
+proof fn adding_keeps_envelope(
+  before: Envelope,
+  now: Envelope,
+  held: Commitments,
+  id: Text,
+  commitment: Commitment,
+) {
+  require is_envelope_of(before, held), not held.has(id), differs_by(now, before, commitment)
+
+  claim is_envelope_of(now, held.with_entry(id, commitment))
+}
+
+proof fn removing_keeps_envelope(
+  before: Envelope,
+  now: Envelope,
+  held: Commitments,
+  id: Text,
+  commitment: Commitment,
+) {
+  require is_envelope_of(before, held),
+    held.get(id) == commitment,
+    differs_by(before, now, commitment)
+
+  claim is_envelope_of(now, held.without(id))
+}
+
+proof fn order_is_ignored(envelope: Envelope, held: Commitments, reordered: Commitments) {
+  require is_envelope_of(envelope, held), reordered == held
+
+  claim is_envelope_of(envelope, reordered)
+
+  prove is_permutation(held.entry_list(), reordered.entry_list())
+}
+
+spec fn is_as_wide_as(envelope: Envelope, commitment: Commitment) -> Bool {
+  every slot: Int {
+    share(commitment, :top, slot) - share(commitment, :bottom, slot)
+      <= envelope.high(slot) - envelope.low(slot)
+  }
+}
+
+// A slot's range is at least as wide as that of any one commitment in it.
+proof fn range_covers(
+  envelope: Envelope,
+  commitments: Commitments,
+  id: Text,
+  commitment: Commitment,
+) {
+  require is_envelope_of(envelope, commitments), commitments.get(id) == commitment
+
+  claim is_as_wide_as(envelope, commitment)
+
+  prove every slot: Int {
+    share(commitment, :top, slot) - share(commitment, :bottom, slot)
+      <= total(commitments, :top, slot) - total(commitments, :bottom, slot)
+  }
+}
+
+spec fn has_room(envelope: Envelope) -> Bool {
+  every slot: Int {
+    -(1 << 120) <= envelope.low(slot) <= envelope.high(slot) <= 1 << 120
+  }
+}
+
+// No book or deal can hold enough commitments to overflow a slot's sums.
+proof fn sums_have_room(envelope: Envelope, commitments: Commitments) {
+  require is_envelope_of(envelope, commitments), commitments.size() <= 1 << 60
+
+  claim has_room(envelope)
+
+  prove every slot: Int {
+    -(1 << 120) <= envelope.low(slot) <= envelope.high(slot) <= 1 << 120
+  } by {
+    sum_bounds(
+      commitments.entry_list(),
+      entry => share(entry.value, :bottom, slot),
+      -(1 << 50),
+      1 << 50,
+    )
+    sum_bounds(
+      commitments.entry_list(),
+      entry => share(entry.value, :top, slot),
+      -(1 << 50),
+      1 << 50,
+    )
+  }
+}
+
+proof fn one_more_step(held: Commitments, steps: [Step], index: Int) {
+  require 0 <= index < steps.size
+
+  spec so_far = after(held, steps[..index])
+  claim identical(after(held, steps[..index + 1]), after_step(so_far, steps[index]))
+  claim has_right_ids(held, steps[..index + 1])
+    == (has_right_ids(held, steps[..index]) and mistake_in(so_far, steps[index]) is none)
+  claim if has_right_ids(held, steps) { mistake_in(so_far, steps[index]) is none }
 }
 
 proof fn empty_envelope_fits(battery: Battery, envelope: Envelope) {
