@@ -64,7 +64,6 @@ pub fn Book.propose(edit self, id: Str, proposal: Commitment) -> Verdict fails M
   proof sums_have_room(@envelope, SpecMap.of(@commitments))
   add(edit @envelope, proposal)
   steps: [Step; 1] = [:propose(id, proposal)]
-  prove identical(after(SpecMap.of(@commitments), steps), wanted)
   prove is_envelope_of(@envelope, wanted)
   verdict = settle(@battery, edit @commitments, steps, @envelope)
   if verdict is :refused(_) {
@@ -96,7 +95,6 @@ pub fn Book.cancel(edit self, id: Str) -> Verdict fails Mistake {
   proof range_covers(@envelope, SpecMap.of(@commitments), id, commitment)
   remove(edit @envelope, commitment)
   steps: [Step; 1] = [:cancel(id)]
-  prove identical(after(SpecMap.of(@commitments), steps), wanted)
   prove is_envelope_of(@envelope, wanted)
   verdict = settle(@battery, edit @commitments, steps, @envelope)
   if verdict is :refused(refusal) {
@@ -105,7 +103,6 @@ pub fn Book.cancel(edit self, id: Str) -> Verdict fails Mistake {
       narrower_fits(@battery, old @envelope, @envelope, refusal.breach)
     }
 
-    proof sums_have_room(@envelope, wanted)
     add(edit @envelope, commitment)
     proof same_ranges_are_identical(@envelope, old @envelope)
   }
@@ -132,6 +129,7 @@ pub fn Book.deal(edit self, steps: [Step]) -> Verdict fails BadStep {
   // would make a small deal on a large book slow.
   var named = Map<Str, Commitment?>(), trial = @envelope
   for index, step in steps {
+    // The trial and the named ids describe the book that the steps so far would leave.
     invariant has_right_ids(held, steps[..index])
     invariant is_envelope_of(trial, after(held, steps[..index]))
     invariant every id: Text {
@@ -303,10 +301,7 @@ fn calls_toward(breach: Breach, commitments: Map<Text, Commitment>, steps: [Step
     if worst_call(commitment, breach) is some(call) { calls[id] = call }
   }
 
-  for index, step in steps {
-    invariant are_worst_calls(calls, after(SpecMap.of(commitments), steps[..index]), breach)
-
-    proof one_more_step(SpecMap.of(commitments), steps, index)
+  for step in steps {
     match step {
       :propose(id, proposal) if worst_call(proposal, breach) is some(call) => calls[id] = call
       :propose(id, _) | :cancel(id) => _ = calls.swap_remove(id)

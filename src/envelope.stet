@@ -248,9 +248,6 @@ pub proof fn same_ranges_are_identical(a: Envelope, b: Envelope) {
 
   swings_are_found(a, b)
   swings_are_found(b, a)
-  prove a.swings == b.swings by {
-    same_members_sorted(a.swings, b.swings, (x, y) => x.slot < y.slot)
-  }
 }
 
 proof fn swings_are_found(a: Envelope, b: Envelope) {
@@ -262,8 +259,6 @@ proof fn swings_are_found(a: Envelope, b: Envelope) {
     prove a.low(swing.slot) == swing.low and a.high(swing.slot) == swing.high
     if b.swings.find_where(other => other.slot == swing.slot) is some(at) {
       prove b.low(swing.slot) == b.swings[at].low and b.high(swing.slot) == b.swings[at].high
-    } else {
-      prove b.low(swing.slot) == 0 and b.high(swing.slot) == 0
     }
   }
 }

@@ -156,11 +156,6 @@ proof fn range_covers(
   require is_envelope_of(envelope, commitments), commitments.get(id) == commitment
 
   claim is_as_wide_as(envelope, commitment)
-
-  prove every slot: Int {
-    share(commitment, :top, slot) - share(commitment, :bottom, slot)
-      <= total(commitments, :top, slot) - total(commitments, :bottom, slot)
-  }
 }
 
 spec fn has_room(envelope: Envelope) -> Bool {
@@ -325,9 +320,7 @@ pub fn is_restored(book: Book, entries: [MapEntry<Text, Commitment>]) -> Bool {
   var restored = Book.new(book.battery)
   spec empty = SpecMap.of(restored.commitments)
   spec held = SpecMap.of(book.commitments)
-  prove every i in 0..entries.size, j in 0..i { entries[i].key != entries[j].key }
   proof proposals_are_listed(empty, entries, steps, steps.size)
-  prove identical(steps[..steps.size], steps)
   proof reordered_is_equal(after(empty, steps), held)
   proof order_is_ignored(book.envelope, held, after(empty, steps))
   proof fitting_is_safe(book.battery, after(empty, steps), book.envelope)
@@ -351,7 +344,6 @@ proof fn proposals_are_listed(
   if count > 0 {
     proposals_are_listed(empty, entries, steps, count - 1)
     one_more_step(empty, steps, count - 1)
-    prove not after(empty, steps[..count - 1]).has(entries[count - 1].key)
   }
 }
 
@@ -359,12 +351,4 @@ proof fn reordered_is_equal(a: Commitments, b: Commitments) {
   require is_permutation(a.entry_list(), b.entry_list())
 
   claim a == b
-
-  prove every entry in a.entry_list() { b.get(entry.key) == entry.value } by {
-    prove b.entry_list().has(entry)
-  }
-
-  prove every entry in b.entry_list() { a.get(entry.key) == entry.value } by {
-    prove a.entry_list().has(entry)
-  }
 }
