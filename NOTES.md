@@ -1,7 +1,9 @@
 # Notes
 
 ## Open questions about the spec
-None.
+- **Should a book that's far larger than a year be rejected?** We assume not, since only a single
+  block has a limit. But each slot in use takes 40 bytes, so a few thousand lines of the longest
+  blocks, end to end, take gigabytes.
 
 ## Rules that must always hold
 1. Whichever of my standby commitments are called, fully, partly or never, and for whatever amount
@@ -31,7 +33,7 @@ None.
 - The last line needs no ending. So a file that's cut inside its last number reads as a smaller
   commitment, 1 MW for 10.
 - A block is one commitment, with one id, for the same power in each of 1 to 40,000 slots in a row.
-  One that runs backwards, or is longer, is bad input.
+  One that runs backwards, or is longer, is bad input, and the library can't be given one.
 - A refusal gives a standby block one line, with only the slots that bear on the breach: the
   breach's own for a power limit, and those up to and including it for an energy limit.
 - The command lists a refusal's calls by the first slot that they show, and then by id.

@@ -1,9 +1,9 @@
 # Reserve commitment envelope
 
 A library that accepts or refuses a grid battery's charge, discharge and standby commitments, and a
-small command that runs it over a file. A proposal or a cancellation is accepted just when no
-pattern of standby calls could then break a power or energy limit, in any slot. A refusal shows such
-a pattern.
+small command that runs it over a file. A proposal, a cancellation or a deal of several is accepted
+just when no pattern of standby calls could then break a power or energy limit, in any slot. A
+refusal shows such a pattern.
 
 ## The command
 
@@ -43,10 +43,44 @@ to its power, as its buyer chooses. The example prints:
 A refusal names the earliest slot in danger, and the worst calls for it, though fewer may be enough.
 Standbys that it doesn't list aren't called.
 
+### Blocks and deals
+
+SLOT may be a block, `FIRST-LAST`, of up to 40,000 slots. That's one commitment for that power in
+each slot, both ends included, and it's accepted, refused and canceled whole. A standby's buyer may
+call a different amount in each slot. A refusal shows just the slots that bear on the breach.
+
+The requests between `deal NAME` and `end` are a deal's steps. Only the book that the last step
+would leave is judged, and then all of them take effect or none does. Steps take and free ids in
+order, so canceling an id and proposing it again amends it. NAME is only a label. Deals don't nest.
+
+    deal dc
+      propose down standby charge 0-3 2
+      propose up standby discharge 0-3 2
+    end
+    deal dc
+      propose down standby charge 0-3 1.6
+      propose up standby discharge 0-3 1.6
+    end
+    deal swap
+      cancel down
+      cancel night
+    end
+
+With the example's battery, that prints:
+
+    line 1: deal dc: refused: slot 3 would end with 0 MWh, below the limit of 2 MWh
+      if up is called to discharge 2 MW in slots 0-3
+    line 5: deal dc: accepted
+    line 9: deal swap: error: line 11: no commitment has that id
+
+To restore a book, propose its commitments as one deal, in any order.
+
+### Exit codes
+
 | Exit code | Meaning |
 |-|-|
-| 0 | Every request was accepted or refused |
-| 1 | A request proposed an id that's in use, or canceled one that isn't. The rest were decided |
+| 0 | Every request and deal was accepted or refused |
+| 1 | A request or a step proposed an id that's in use, or canceled one that isn't. The rest were decided |
 | 2 | The command line or a file is wrong, and nothing was decided |
 | 3 | The output couldn't be written |
 | 141 | The output's reader stopped early, as `head` does |
@@ -79,6 +113,13 @@ fn main() {
 `book.cancel(id)` returns the same kind of verdict, and `book.commitments` has what's been accepted.
 Both calls fail if the id is wrong.
 
+A block is a commitment with a `slot_count`, as in `slot: 16, slot_count: 16` for slots 16 to 31. A
+refusal's calls have one too, and both have `last_slot()`.
+
+`book.deal([:cancel("night"), :propose("later", later)])` returns one verdict for all of its steps.
+If a step's id is wrong, it fails with `BadStep { index, mistake }` for the first such step,
+counting from 0.
+
 ## Rounding and size
 
 No decision is ever rounded, and a limit may be met exactly. MW, MWh and efficiencies have up to six
@@ -91,41 +132,56 @@ commitment. A year of quarter-hours, with 52,000 requests, takes about five seco
 as many slots, with 140,000 requests, take about a minute. Refusals can cost more, since each may
 list every earlier standby: a year with 17,000 refusals behind 18,000 small standbys printed 17 GB.
 
+A deal is judged once, so that year takes under a second as one deal, even backwards. A block costs
+time and memory for each of its slots. A deal of 35,000 blocks that each cover the year takes about
+ten seconds. Proposing 300 of the longest blocks end to end takes about 15 seconds and 500 MB.
+
 ## What's proved and what's tested
 
-These are proved of the library, for every battery and every sequence of requests:
-- Whichever standbys are called, for any whole number of watts up to their power, net power stays
-  within its limits in every slot, and so does the stored energy at each slot's end. Losses are
-  counted exactly. src/safety.stet has this definition of "safe", and src/battery.stet the losses.
-- A proposal or a cancellation is refused only if it's unsafe. The refusal's calls are ones that
-  buyers may make, and they break the limit that it names, in that slot, reaching the amount given.
+These are proved of the library, for every battery and every sequence of requests and deals:
+- Whichever standbys are called, for any whole number of watts up to their power in each of their
+  slots, net power stays within its limits in every slot, and so does the stored energy at each
+  slot's end. Losses are counted exactly. src/safety.stet has this definition of "safe", and
+  src/battery.stet the losses.
+- A proposal, a cancellation or a deal is refused only if the book that it would leave is unsafe.
+  The refusal's calls are ones that that book's buyers may make, and they break the limit that it
+  names, in that slot, reaching the amount given.
 - No calls at all could break a limit in an earlier slot, or go further past that limit in that
   slot. If the slot could break several limits, the one named is the first in NOTES.md's order.
 - A refusal lists only calls for more than 0 MW in the direction of its limit: those in its slot,
   and for an energy limit, those before it too.
-- An acceptance adds or removes just that commitment. A refusal or a wrong id changes nothing.
-- A standby can always be canceled.
-- Every request ends with a verdict, or with the right error if its id is wrong. Nothing overflows
-  or panics, though memory could run out.
+- An acceptance adds or removes just that commitment, or takes all of that deal's steps in order. A
+  refusal or a wrong id changes nothing.
+- A standby can always be canceled alone.
+- A book's commitments, proposed in any order as one deal to a new book for the same battery, are
+  accepted, and give it the same commitments.
+- Every request ends with a verdict, or with the right error if its id is wrong. So does every deal,
+  whose error names its first wrong step. Nothing overflows or panics, however large a deal's sums
+  get, though memory could run out.
 
 These are proved of the command:
 - The reader of requests skips only blank lines and those that begin with `#`. Every other line
-  becomes one request, in order, with its line number and just the id and values that are written.
-  It rejects the text just when a line breaks the format.
-- Unless its output fails, the command makes as many calls to the book as it read requests.
+  opens a deal, ends one or becomes one request, in order, with its line number and just the name,
+  id and values that are written. A deal's steps are the requests between its two lines. It rejects
+  the text just when a line breaks the format, or a deal is nested, unopened or unclosed.
+- Unless its output fails, the command makes as many calls to the book as it read deals and single
+  requests.
 - It exits with 3 just when it's told that its output failed, and with 2 only before it has decided
   anything.
 
 The proofs stop at the verdict that the book returns, and say nothing of the text that's printed.
 These are only tested:
-- That the command hands the file to the reader, and each request to the book, unchanged, and prints
-  every verdict truly. The tests read each refusal's calls back from the output, and replay them in
-  a separate model, which tries every pattern of whole-megawatt calls on small batteries.
+- That the command hands the file to the reader, and each request and deal to the book, unchanged,
+  and prints every verdict truly. The tests read each refusal's calls back from the output, and
+  replay them in a separate model, which tries every pattern of whole-megawatt calls on small
+  batteries.
 - That another project can import the library and make each call.
 - The order of the printed calls, and the rounding of a printed amount.
-- Reading the battery's file, the messages for bad input, and the rest of the exit codes.
+- That a block's limit is 40,000 slots, and that a year as one deal is no slower than it is singly.
+- Reading the battery's file, the messages for bad input and the lines that they name, and the rest
+  of the exit codes.
 
 One thing is checked at run time: that a breach's amount fits in 128 bits as it's rounded for
 printing. The command would panic if it didn't, and a test prints the deepest breach.
 
-The proofs take a call to be steady through its slot. NOTES.md has the other assumptions.
+The proofs take a call to be steady through each slot. NOTES.md has the other rules.

@@ -189,6 +189,7 @@ spec fn says_slots(word: Str, first: Int, last: Int) -> Bool {
   parsed_int(before) == first and after is some(rest) and parsed_int(rest) == last
 }
 
+// A skipped line can't have these words. Saying so saves proving it from how words are split.
 spec fn opens_deal(line: Str) -> Bool {
   words = line.words().list()
   not may_be_skipped(line) and words.size == 2 and words[0] == "deal"
