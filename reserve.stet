@@ -22,6 +22,7 @@ pub type Calls = commitments.Calls
 // What a book is given.
 pub type Battery = battery.Battery
 pub type Commitment = commitments.Commitment
+pub type Slots = commitments.Slots
 pub type Step = book.Step
 pub type Kind = commitments.Kind
 pub type Direction = commitments.Direction

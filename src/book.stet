@@ -5,7 +5,7 @@ must only panic explicitly
 part proofs/book
 
 import ./battery { Battery, Limit, more_power_never_stores_less, rank }
-import ./commitments { Call, Calls, Commitment, Direction }
+import ./commitments { Call, Calls, Commitment, Direction, Slots }
 import ./envelope { Breach, Edge, Envelope, Slot, edge_toward, same_ranges_are_identical }
 import ./safety {
   Commitments, Pattern, are_relevant, breaks, call_in, is_evidence, is_first, is_safe, is_worst,
@@ -30,12 +30,12 @@ pub type Verdict = accepted | refused(Refusal)
 pub data Refusal { breach: Breach, calls: Calls }
 
 // A mistake isn't a refusal, since it says nothing about what's safe.
-pub type Mistake = id_in_use | unknown_id
+pub type Mistake = id_in_use | unknown_id | not_covered
 
 // One of a deal's steps, each with an id.
-pub type Step = propose(Text, Commitment) | cancel(Text)
+pub type Step = propose(Text, Commitment) | cancel(Text) | trim(Text, Slots)
 
-// A deal's first step whose id is wrong. Steps are counted from 0.
+// A deal's first step that's a mistake. Steps are counted from 0.
 pub data BadStep { index: Int, mistake: Mistake }
 
 pub fn Book.new(battery: Battery) -> Book {
@@ -110,8 +110,26 @@ pub fn Book.cancel(edit self, id: Str) -> Verdict fails Mistake {
   verdict
 }
 
+// Keeps just these slots of the commitment, unless some pattern of calls could then break a limit.
+pub fn Book.trim(edit self, id: Str, kept: Slots) -> Verdict fails Mistake {
+  commitment = @commitments.get(id) else fail :unknown_id
+  if not commitment.covers(kept) { fail :not_covered }
+  trimmed = commitment.with_slots(kept)
+
+  remove(edit @envelope, commitment)
+  add(edit @envelope, trimmed)
+  steps: [Step; 1] = [:trim(id, kept)]
+  verdict = settle(@battery, edit @commitments, steps, @envelope)
+  if verdict is :refused(_) {
+    remove(edit @envelope, trimmed)
+    add(edit @envelope, commitment)
+  }
+
+  verdict
+}
+
 // Takes all of the steps, unless some pattern of calls could then break a limit. Only the book that
-// the last step would leave is judged, but the steps take and free their ids in order.
+// the last step would leave is judged, but each step acts on what the earlier ones left.
 pub fn Book.deal(edit self, steps: [Step]) -> Verdict fails BadStep {
   spec held = SpecMap.of(old @commitments)
 
@@ -158,6 +176,15 @@ pub fn Book.deal(edit self, steps: [Step]) -> Verdict fails BadStep {
         remove(edit trial, commitment)
         proof removing_keeps_envelope(before, trial, so_far, id, commitment)
         named[id] = none
+      }
+      :trim(id, kept) => {
+        commitment = holder(id, named, @commitments)
+          else fail BadStep { index, mistake: :unknown_id }
+        if not commitment.covers(kept) { fail BadStep { index, mistake: :not_covered } }
+        trimmed = commitment.with_slots(kept)
+        remove(edit trial, commitment)
+        add(edit trial, trimmed)
+        named[id] = trimmed
       }
     }
   }
@@ -207,6 +234,7 @@ fn settle(
     match step {
       :propose(id, proposal) => commitments[id] = proposal
       :cancel(id) => _ = commitments.swap_remove(id)
+      :trim(id, kept) => commitments[id] = commitments[id].with_slots(kept)
     }
   }
 
@@ -253,6 +281,10 @@ spec fn after_step(held: Commitments, step: Step) -> Commitments {
   match step {
     :propose(id, proposal) => held.with_entry(id, proposal)
     :cancel(id) => held.without(id)
+    :trim(id, Slots { slot, slot_count }) => {
+      whole = held.get(id) else return held
+      held.with_entry(id, Commitment { ..whole, slot, slot_count })
+    }
   }
 }
 
@@ -260,6 +292,12 @@ spec fn mistake_in(held: Commitments, step: Step) -> Mistake? {
   match step {
     :propose(id, _) => if held.has(id) { :id_in_use } else { none }
     :cancel(id) => if held.has(id) { none } else { :unknown_id }
+    :trim(id, kept) => {
+      whole = held.get(id) else return :unknown_id
+      is_covered =
+        whole.slot <= kept.slot and kept.slot + kept.slot_count <= whole.slot + whole.slot_count
+      if is_covered { none } else { :not_covered }
+    }
   }
 }
 
@@ -304,7 +342,9 @@ fn calls_toward(breach: Breach, commitments: Map<Text, Commitment>, steps: [Step
   for step in steps {
     match step {
       :propose(id, proposal) if worst_call(proposal, breach) is some(call) => calls[id] = call
-      :propose(id, _) | :cancel(id) => _ = calls.swap_remove(id)
+      :trim(id, kept) if calls.get(id)?.within(kept.slot, kept.last_slot()) is some(call) =>
+        calls[id] = call
+      :propose(id, _) | :cancel(id) | :trim(id, _) => _ = calls.swap_remove(id)
     }
   }
 
@@ -325,8 +365,6 @@ fn worst_call(commitment: Commitment, breach: Breach) -> Call? {
     return none
   }
 
-  first = max(commitment.slot, earliest)
-  last = min(commitment.last_slot(), breach.slot)
-  if first > last { return none }
-  Call { direction, slot: first, slot_count: last - first + 1, power: commitment.power }
+  Commitment { slot, slot_count, power, .. } = commitment
+  Call { direction, slot, slot_count, power }.within(earliest, breach.slot)
 }

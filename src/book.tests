@@ -15,6 +15,8 @@ fn block(kind: Kind, direction: Direction, first: Slot, last: Slot, power: Power
   Commitment { kind, direction, slot: first, slot_count: last - first + 1, power }
 }
 
+fn slots(first: Slot, last: Slot) -> Slots { Slots { slot: first, slot_count: last - first + 1 } }
+
 fn book_with(battery: Battery, proposals: [(Str, Commitment)]) -> Book {
   var book = Book.new(battery)
   for (id, proposal) in proposals { expect book.propose(id, proposal) is :accepted }
@@ -235,4 +237,69 @@ test "a deal's steps can add up to more than 64 bits" {
   expect book.deal(charges + discharges) is :accepted
   verdict = book.deal(List.filled_by(20_000, n => Step.cancel("in{n}")))
   expect_refusal(verdict, 0, :max_discharge, 20_000_000_000_000, [])
+}
+
+test "a trim leaves the book that selling just those slots would have" {
+  kind = each(Kind.all)
+  (first, last) = each((16, 31), (20, 31), (16, 27), (20, 27), (16, 16), (31, 31))
+  other = ("other", standby(:charge, 18, 1))
+  var book = book_with(lossless, [("dc", block(kind, :discharge, 16, 31, 0.5)), other])
+  expect book.trim("dc", slots(first, last)) is :accepted
+  expect book == book_with(lossless, [("dc", block(kind, :discharge, first, last, 0.5)), other])
+}
+
+test "a trim can't reach a slot that the commitment doesn't now cover" {
+  var book = book_with(lossless, [("a", block(:standby, :charge, 2, 9, each(0, 1)))])
+  expect book.trim("a", slots(4, 7)) is :accepted
+  before = book
+  (first, last) = each((3, 7), (4, 8), (2, 9), (3, 3), (8, 8), (Int.max_value(), Int.max_value()))
+  expect book.trim("a", slots(first, last)) fails :not_covered
+  expect book.trim("b", slots(first, last)) fails :unknown_id
+  expect book == before
+}
+
+test "a firm block can't be trimmed while a later promise needs its energy, except in a deal" {
+  var book = book_with(lossless, [
+    ("in", block(:firm, :charge, 0, 3, 2)),
+    ("up", block(:standby, :discharge, 8, 10, 5)),
+  ])
+  before = book
+  expect_refusal(book.trim("in", slots(1, 2)), 10, :min_energy, -1, ["up"])
+  expect book == before
+  expect book.deal([:trim("in", slots(1, 2)), :trim("up", slots(8, 9))]) is :accepted
+}
+
+test "a trim can break a power limit in a slot that it gives up" {
+  var book = book_with(lossless, [
+    ("in", block(:firm, :charge, 0, 1, 4)),
+    ("up", standby(:discharge, 1, 14)),
+  ])
+  expect_refusal(book.trim("in", slots(0, 0)), 1, :max_discharge, 14, ["up"])
+}
+
+test "a refused deal calls a standby in just the slots that its trims would have left" {
+  var book = book_with(lossless, [
+    ("shorter", block(:standby, :discharge, 0, 9, 1)),
+    ("later", block(:standby, :discharge, 0, 9, 0)),
+  ])
+  before = book
+  verdict = book.deal([
+    :cancel("later"),
+    :propose("later", block(:standby, :discharge, 0, 9, 1)),
+    :trim("later", slots(6, 9)),
+    :trim("shorter", slots(1, 8)),
+    :trim("shorter", slots(2, 7)),
+    :propose("sale", firm(:discharge, 5, 7)),
+  ])
+  expect_refusal(verdict, 5, :min_energy, -1, ["shorter"])
+  expect verdict is :refused(refusal)
+    and refusal.calls["shorter"] == Call { direction: :discharge, slot: 2, slot_count: 4, power: 1 }
+  expect book == before
+}
+
+test "the longest block can be trimmed to the last slot" {
+  last = Int.max_value()
+  var book = book_with(lossless, [("a", block(:standby, :charge, last - 39_999, last, 0.00025))])
+  expect book.trim("a", Slots { slot: last }) is :accepted
+  expect book == book_with(lossless, [("a", standby(:charge, last, 0.00025))])
 }

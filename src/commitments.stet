@@ -23,6 +23,10 @@ pub data Commitment {
   power: Power,
 } where slot_count - 1 <= Int.max_value() - slot
 
+// The slots that a trim keeps, which begin at `slot`.
+pub data Slots { slot: Slot, slot_count: SlotCount = 1 }
+  where slot_count - 1 <= Int.max_value() - slot
+
 // A buyer's call on a standby commitment, for this power in each of some of its slots.
 pub data Call { direction: Direction, slot: Slot, slot_count: SlotCount = 1, power: Power }
   where slot_count - 1 <= Int.max_value() - slot
@@ -33,7 +37,25 @@ pub type Calls = Map<Text, Call>
 
 pub fn Commitment.last_slot(self) -> Slot { @slot + (@slot_count - 1) }
 
+pub fn Slots.last_slot(self) -> Slot { @slot + (@slot_count - 1) }
+
 pub fn Call.last_slot(self) -> Slot { @slot + (@slot_count - 1) }
+
+internal fn Commitment.covers(self, slots: Slots) -> Bool {
+  @slot <= slots.slot and slots.last_slot() <= @last_slot()
+}
+
+internal fn Commitment.with_slots(self, slots: Slots) -> Commitment {
+  Commitment { ..self, slot: slots.slot, slot_count: slots.slot_count }
+}
+
+// Returns the part of this call that's in the slots from earliest to latest, if there is any.
+internal fn Call.within(self, earliest: Slot, latest: Slot) -> Call? {
+  first = max(@slot, earliest)
+  last = min(@last_slot(), latest)
+  if first > last { return none }
+  Call { ..self, slot: first, slot_count: last - first + 1 }
+}
 
 // Returns the least and the most that this commitment can add to the net power in each of its
 // slots.

@@ -32,6 +32,7 @@ fn reason_text(mistake: Mistake) -> Str {
   match mistake {
     :id_in_use => "a commitment already has that id"
     :unknown_id => "no commitment has that id"
+    :not_covered => "that commitment doesn't cover those slots"
   }
 }
 
