@@ -12,9 +12,9 @@ import ./report
 import ./requests { Order, Request }
 
 // Accepts or refuses a grid battery's commitments. BATTERY is a JSON file of its limits. Each line
-// of REQUESTS, or of standard input, is `propose ID firm|standby charge|discharge SLOT MW` or
-// `cancel ID`. SLOT may be a block, FIRST-LAST. The requests between the lines `deal NAME` and
-// `end` are accepted or refused together.
+// of REQUESTS, or of standard input, is `propose ID firm|standby charge|discharge SLOT MW`,
+// `cancel ID` or `trim ID SLOT`, which keeps just those slots. SLOT may be a block, FIRST-LAST. The
+// requests between the lines `deal NAME` and `end` are accepted or refused together.
 data Options { battery: cli.File, requests: cli.File? }
 
 Options is cli.Cli { battery as "BATTERY", requests as "REQUESTS" }
@@ -51,7 +51,8 @@ fn print_verdicts(battery: Battery, batch: [Order]) -> Bool {
 
   // No request or deal is passed over.
   claim if succeeds {
-    Book.propose.calls.size + Book.cancel.calls.size + Book.deal.calls.size == batch.size
+    Book.propose.calls.size + Book.cancel.calls.size + Book.trim.calls.size + Book.deal.calls.size
+      == batch.size
   }
 
   var book = Book.new(battery), has_mistake = false
@@ -61,6 +62,7 @@ fn print_verdicts(battery: Battery, batch: [Order]) -> Bool {
         :single(request) => match request.action {
           :propose(proposal) => book.propose(request.id, proposal)
           :cancel => book.cancel(request.id)
+          :trim(kept) => book.trim(request.id, kept)
         } catch mistake {
           has_mistake = true
           print(report.mistake_text(order, mistake))
@@ -84,6 +86,7 @@ fn step_for(request: Request) -> Step {
   match request.action {
     :propose(proposal) => :propose(request.id, proposal)
     :cancel => :cancel(request.id)
+    :trim(kept) => :trim(request.id, kept)
   }
 }
 

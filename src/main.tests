@@ -283,3 +283,172 @@ test "a deal's name is printed as an id is" with scenarios {
     stdout: "line 1: deal \u{fffd}cÜ#: accepted\n",
   })
 }
+
+test "a trim frees the first hours of a standby" with scenarios {
+  input = """
+    propose dc standby discharge 0-3 1.6
+    propose sale firm discharge 5 3.2
+    trim dc 2-3
+    propose sale firm discharge 5 3.2
+    propose more firm discharge 6 0.8
+    """
+  stdout = """
+    line 1: propose dc: accepted
+    line 2: propose sale: refused: slot 5 would end with -2 MWh, below the limit of 2 MWh
+      if dc is called to discharge 1.6 MW in slots 0-3
+    line 3: trim dc: accepted
+    line 4: propose sale: accepted
+    line 5: propose more: refused: slot 6 would end with 1 MWh, below the limit of 2 MWh
+      if dc is called to discharge 1.6 MW in slots 2-3
+
+    """
+  expect_run(10, input, CommandResult { stdout })
+}
+
+test "a block can be trimmed to itself, and then again and again" with scenarios {
+  input = """
+    propose down standby charge 4-7 2
+    trim down 4-7
+    propose buy firm charge 7 9
+    trim down 4-5
+    trim down 5
+    propose buy firm charge 7 9
+    propose top firm charge 8 1
+    """
+  stdout = """
+    line 1: propose down: accepted
+    line 2: trim down: accepted
+    line 3: propose buy: refused: slot 7 would charge at 11 MW, above the limit of 10 MW
+      if down is called to charge 2 MW in slot 7
+    line 4: trim down: accepted
+    line 5: trim down: accepted
+    line 6: propose buy: accepted
+    line 7: propose top: refused: slot 8 would end with 20.8 MWh, above the limit of 20 MWh
+      if down is called to charge 2 MW in slot 5
+
+    """
+  expect_run(10, input, CommandResult { stdout })
+}
+
+test "a firm block can be trimmed at both ends, and then canceled" with scenarios {
+  input = """
+    propose night firm charge 0-4 2
+    propose noon firm charge 12 5
+    trim night 1-3
+    propose noon firm charge 12 5
+    cancel night
+    propose late firm charge 13 7
+    """
+  stdout = """
+    line 1: propose night: accepted
+    line 2: propose noon: refused: slot 12 would end with 23.5 MWh, above the limit of 20 MWh
+      with no standby called
+    line 3: trim night: accepted
+    line 4: propose noon: accepted
+    line 5: cancel night: accepted
+    line 6: propose late: refused: slot 13 would end with 20.8 MWh, above the limit of 20 MWh
+      with no standby called
+
+    """
+  expect_run(10, input, CommandResult { stdout })
+}
+
+test "a trim's wrong id or slots are reported, and the rest is still decided" with scenarios {
+  input = """
+    propose dc standby discharge 4-7 1
+    trim cd 4-5
+    trim dc 3-5
+    trim dc 5-6
+    trim dc 5-7
+    trim dc 9
+    propose sale firm discharge 8 5
+    """
+  stdout = """
+    line 1: propose dc: accepted
+    line 2: trim cd: error: no commitment has that id
+    line 3: trim dc: error: that commitment doesn't cover those slots
+    line 4: trim dc: accepted
+    line 5: trim dc: error: that commitment doesn't cover those slots
+    line 6: trim dc: error: that commitment doesn't cover those slots
+    line 7: propose sale: refused: slot 8 would end with 1.25 MWh, below the limit of 2 MWh
+      if dc is called to discharge 1 MW in slots 5-6
+
+    """
+  expect_run(10, input, CommandResult { exit_code: 1, stdout })
+}
+
+test "a trim in a deal acts on what the earlier steps left" with scenarios {
+  input = """
+    propose dc standby discharge 0-3 1.6
+    deal big
+      trim dc 0-1
+      propose sale firm discharge 5 4
+    end
+    propose sale firm discharge 5 0.8
+    deal fit
+      propose sale firm discharge 4-7 1.6
+      trim sale 4-5
+      trim dc 0-1
+    end
+    """
+  stdout = """
+    line 1: propose dc: accepted
+    line 2: deal big: refused: slot 5 would end with 1 MWh, below the limit of 2 MWh
+      if dc is called to discharge 1.6 MW in slots 0-1
+    line 6: propose sale: refused: slot 5 would end with 1 MWh, below the limit of 2 MWh
+      if dc is called to discharge 1.6 MW in slots 0-3
+    line 7: deal fit: accepted
+
+    """
+  expect_run(10, input, CommandResult { stdout })
+}
+
+test "a trim's mistake in a deal is named by its line" with scenarios {
+  input = """
+    propose dc standby discharge 0-3 1.6
+    deal twice
+      trim dc 1-2
+      trim dc 0-1
+    end
+    deal gone
+      cancel dc
+      trim dc 1
+    end
+    trim dc 0
+    """
+  stdout = """
+    line 1: propose dc: accepted
+    line 2: deal twice: error: line 4: that commitment doesn't cover those slots
+    line 6: deal gone: error: line 8: no commitment has that id
+    line 10: trim dc: accepted
+
+    """
+  expect_run(10, input, CommandResult { exit_code: 1, stdout })
+}
+
+test "a trim is refused if a later promise needs the slots that it gives up" with scenarios {
+  input = """
+    propose night firm charge 0-4 2
+    propose peak standby discharge 18 10
+    trim night 0-1
+    trim night 0-2
+    """
+  stdout = """
+    line 1: propose night: accepted
+    line 2: propose peak: accepted
+    line 3: trim night: refused: slot 18 would end with 1.1 MWh, below the limit of 2 MWh
+      if peak is called to discharge 10 MW in slot 18
+    line 4: trim night: accepted
+
+    """
+  expect_run(10, input, CommandResult { stdout })
+}
+
+test "nothing is decided if a trim is garbled" with scenarios {
+  forms = "`propose ID KIND DIRECTION SLOT MW` or `cancel ID`, or `deal NAME` or `end`"
+  (trim, message): (Str, Text) = each(
+    ("trim dc 3-1", "a block must run forwards, and cover at most 40000 slots"),
+    ("trim dc 1 2", "expected {forms}, or `trim ID SLOT`"),
+  )
+  expect_run(10, "propose dc standby discharge 0-3 1.6\n{trim}\n", rejected("line 2: {message}"))
+}

@@ -40,6 +40,7 @@ fn heading(order: Order) -> Text {
   (line_number, verb, name): (Int, Str, Str) = match order {
     :single(Request { line_number, id, action: :propose(_) }) => (line_number, "propose", id)
     :single(Request { line_number, id, action: :cancel }) => (line_number, "cancel", id)
+    :single(Request { line_number, id, action: :trim(_) }) => (line_number, "trim", id)
     :deal(Deal { line_number, name, .. }) => (line_number, "deal", name)
   }
 

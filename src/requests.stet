@@ -2,6 +2,7 @@
 //
 //     propose ID firm|standby charge|discharge SLOT MW
 //     cancel ID
+//     trim ID SLOT
 //
 // SLOT may be a block, FIRST-LAST. The requests between `deal NAME` and `end` are a deal's steps.
 
@@ -9,10 +10,10 @@ must only panic explicitly
 
 import unicode
 import ./battery { Megawatts, Power }
-import ./commitments { Commitment, Direction, Kind, SlotCount }
+import ./commitments { Commitment, Direction, Kind, SlotCount, Slots }
 import ./envelope { Slot }
 
-pub type Action = propose(Commitment) | cancel
+pub type Action = propose(Commitment) | cancel | trim(Slots)
 pub data Request { line_number: Int, id: Str, action: Action }
 pub data Deal { line_number: Int, name: Str, steps: List<Request>, end_line_number: Int }
 
@@ -23,7 +24,7 @@ type Line = request(Str, Action) | deal(Str) | end
 
 pub table Problem | message: LogLine {
   bad_ending      | "a line must end with LF or CR LF, and not with CR alone or another line break"
-  bad_form        | "expected `propose ID KIND DIRECTION SLOT MW` or `cancel ID`, or `deal NAME` or `end`"
+  bad_form        | "expected `propose ID KIND DIRECTION SLOT MW` or `cancel ID`, or `deal NAME` or `end`, or `trim ID SLOT`"
   bad_kind        | "the kind must be firm or standby"
   bad_direction   | "the direction must be charge or discharge"
   bad_slot        | "the slot must be a whole number from 0 to 2^63 - 1, or a block FIRST-LAST"
@@ -127,20 +128,26 @@ fn parse_line(line: Str) -> Line fails Problem {
     ["deal", name] => :deal(name)
     ["end"] => :end
     ["cancel", id] => :request(id, :cancel)
+    ["trim", id, slots] => :request(id, :trim(parse_slots(slots)))
     ["propose", id, kind_word, direction_word, slots, power_word] => {
       kind = Kind.from_name(kind_word) else fail :bad_kind
       direction = Direction.from_name(direction_word) else fail :bad_direction
-      (first, last) = parse_slots(slots) else fail :bad_slot
-      slot_count = SlotCount.of(i128(last) - first + 1) else fail :bad_block
+      Slots { slot, slot_count } = parse_slots(slots)
       power = parse_power(power_word) else fail :bad_power
-      :request(id, :propose(Commitment { kind, direction, slot: first, slot_count, power }))
+      :request(id, :propose(Commitment { kind, direction, slot, slot_count, power }))
     }
     else => fail :bad_form
   }
 }
 
+fn parse_slots(word: Str) -> Slots fails Problem {
+  (first, last) = parse_ends(word) else fail :bad_slot
+  slot_count = SlotCount.of(i128(last) - first + 1) else fail :bad_block
+  Slots { slot: first, slot_count }
+}
+
 // Returns the first slot and the last.
-fn parse_slots(word: Str) -> (Slot, Slot)? {
+fn parse_ends(word: Str) -> (Slot, Slot)? {
   // A number may have a sign, so "-0" is one slot.
   if parse_slot(word) is some(slot) { return (slot, slot) }
   (first, last) = word.cut_last('-')
@@ -173,6 +180,10 @@ spec fn says(line: Str, id: Str, action: Action) -> Bool {
   words = line.words().list()
   match action {
     :cancel => words.size == 2 and words[0] == "cancel" and words[1] == id
+    :trim(kept) => words.size == 3
+      and words[0] == "trim"
+      and words[1] == id
+      and says_slots(words[2], kept.slot, kept.slot + kept.slot_count - 1)
     :propose(proposal) => words.size == 6
       and words[0] == "propose"
       and words[1] == id

@@ -59,6 +59,14 @@ test "a bad line is named, and no number is rounded to fit" {
     ("sell a", :bad_form),
     ("cancel", :bad_form),
     ("cancel a b", :bad_form),
+    ("trim", :bad_form),
+    ("trim a", :bad_form),
+    ("trim a 1 2", :bad_form),
+    ("trim a -1", :bad_slot),
+    ("trim a 1-", :bad_slot),
+    ("trim a 9223372036854775808", :bad_slot),
+    ("trim a 3-1", :bad_block),
+    ("trim a 0-40000", :bad_block),
     ("deal", :bad_form),
     ("deal a b", :bad_form),
     ("end a", :bad_form),
@@ -113,6 +121,7 @@ test "a block includes both of its ends" {
   )
   expect action_in("propose a firm charge {slots} 1")
     == :propose(Commitment { kind: :firm, direction: :charge, slot, slot_count, power: 1 })
+  expect action_in("trim a {slots}") == :trim(Slots { slot, slot_count })
 }
 
 test "a deal holds the requests up to its end" {
