@@ -3,7 +3,7 @@
 import random
 import ./battery { Battery, Efficiency, Limit, MegawattHours, Megawatts }
 import ./book as library { BadStep, Book, Mistake, Refusal }
-import ./commitments { Commitment, Direction, Kind }
+import ./commitments { Commitment, Direction, Kind, Slots }
 
 const slots = 3
 
@@ -40,7 +40,7 @@ pub table Id | spelling: Str {
 
 pub data Span { first: EarlySlot, last: EarlySlot } where first <= last
 pub data Promise { kind: Kind, direction: Direction, span: Span, megawatts: Small }
-pub type Step = propose(Id, Promise) | cancel(Id)
+pub type Step = propose(Id, Promise) | cancel(Id) | trim(Id, Span)
 pub type Order = single(Step) | deal(List<Step>)
 
 pub data Ratio { top: Int, bottom: Int }
@@ -52,6 +52,10 @@ pub data Outcome { power: Int, stored: Ratio }
 pub type Called = Map<(Text, Int), Int>
 
 pub fn Span.has(self, slot: Int) -> Bool { @first <= slot <= @last }
+
+fn Span.has_all(self, other: Span) -> Bool { @has(other.first) and @has(other.last) }
+
+fn Span.slots(self) -> Slots { Slots { slot: @first, slot_count: @last - @first + 1 } }
 
 fn World.at_start(self) -> Ratio { Ratio { top: @floor + @spare, bottom: 1 } }
 
@@ -192,28 +196,42 @@ pub fn Order.steps(self) -> List<Step> {
   }
 }
 
-// Takes the steps in order, up to the first whose id is wrong, and returns where that one is.
-pub fn take_steps(edit promises: Map<Text, Promise>, steps: [Step]) -> Int? {
-  for index, step in steps {
-    is_wrong = match step {
-      :propose(id, promise) => promises.put(id.spelling, promise) is not none
-      :cancel(id) => promises.swap_remove(id.spelling) is none
+fn take_step(edit promises: Map<Text, Promise>, step: Step) -> Mistake? {
+  match step {
+    :propose(id, promise) => if promises.put(id.spelling, promise) is not none { return :id_in_use }
+    :cancel(id) => if promises.swap_remove(id.spelling) is none { return :unknown_id }
+    :trim(id, span) => {
+      edit promise = promises.get(id.spelling) else return :unknown_id
+      if not promise.span.has_all(span) { return :not_covered }
+      promise.span = span
     }
+  }
 
-    if is_wrong { return index }
+  none
+}
+
+// Takes the steps in order, up to the first that's a mistake, and returns that one.
+pub fn take_steps(edit promises: Map<Text, Promise>, steps: [Step]) -> BadStep? {
+  for index, step in steps {
+    if take_step(edit promises, step) is some(mistake) { return BadStep { index, mistake } }
   }
 
   none
 }
 
 // Most generated deals have a wrong id, and so aren't judged. This makes every id right, by
-// canceling one that's in use before it's proposed, and leaving out other cancellations.
+// canceling one that's in use before it's proposed, and leaving out other cancellations. It keeps
+// the trims that aren't mistakes.
 pub fn with_right_ids(world: World, orders: [Order]) -> List<Order> {
   var promises = Map<Text, Promise>(), mended = List<Order>()
   for order in orders {
     var wanted = promises, steps = List<Step>()
     for step in order.steps() {
-      (:propose(id, _) | :cancel(id)) = step
+      (:propose(id, _) | :cancel(id)) = step else {
+        if take_step(edit wanted, step) is none { steps.push(step) }
+        continue
+      }
+
       if wanted.swap_remove(id.spelling) is not none { steps.push(:cancel(id)) }
       if step is :propose(_, promise) {
         wanted[id.spelling] = promise
@@ -232,9 +250,11 @@ fn ask(edit book: Book, order: Order) -> library.Verdict fails BadStep {
   match order {
     :single(:propose(id, promise)) => book.propose(id.spelling, promise.commitment())
     :single(:cancel(id)) => book.cancel(id.spelling)
+    :single(:trim(id, span)) => book.trim(id.spelling, span.slots())
     :deal(steps) => book.deal(steps.map(step => match step {
       :propose(id, promise) => library.Step.propose(id.spelling, promise.commitment())
       :cancel(id) => library.Step.cancel(id.spelling)
+      :trim(id, span) => library.Step.trim(id.spelling, span.slots())
     }))
   } catch Mistake(mistake) {
     fail BadStep { index: 0, mistake }
@@ -247,14 +267,13 @@ fn expect_agreement(world: World, orders: [Order]) -> Book {
   for order in orders {
     var wanted = promises
     before = book
-    if take_steps(edit wanted, order.steps()) is some(index) {
-      mistake: Mistake = if order.steps()[index] is :cancel(_) { :unknown_id } else { :id_in_use }
+    if take_steps(edit wanted, order.steps()) is some(expected) {
       _ = ask(edit book, order) catch bad_step {
-        expect bad_step == BadStep { index, mistake } and book == before
+        expect bad_step == expected and book == before
         continue
       }
 
-      panic("a wrong id was let through")
+      panic("a mistake was let through")
     }
 
     match ask(edit book, order) {
@@ -304,15 +323,24 @@ const cramped = World {
 // Between them, two promises can break each limit, by a proposal or by a cancellation.
 pub const cramped_worlds = [cramped, World { ..cramped, going_in: :slight }]
 
+// This has room for a firm block and a standby that relies on it, so a trim can break each limit.
+pub const roomy = World { ..cramped, spare: 3, room: 3, going_in: :slight, coming_out: :nothing }
+
+pub fn every_span() -> List<Span> {
+  var spans = List<Span>()
+  for first in 0..slots {
+    for last in first..slots { spans.push(Span { first, last }) }
+  }
+
+  spans
+}
+
 pub fn every_promise() -> List<Promise> {
   var promises = List<Promise>()
   for kind in Kind.all {
     for direction in Direction.all {
-      for first in 0..slots {
-        for last in first..slots {
-          span = Span { first, last }
-          for megawatts in 0..=3 { promises.push(Promise { kind, direction, span, megawatts }) }
-        }
+      for span in every_span() {
+        for megawatts in 0..=3 { promises.push(Promise { kind, direction, span, megawatts }) }
       }
     }
   }
@@ -342,6 +370,19 @@ test "the book agrees on any two promises as one deal, and on amending one to th
         :deal([:propose(:a, first), :propose(:b, second)]),
         :deal([:cancel(:a), :propose(:a, second)]),
       ])
+    }
+  }
+}
+
+test "the book agrees on any trim of the first of two promises, alone or in their deal" {
+  world = each(cramped_worlds[..] + [roomy])
+  span = each(every_span())
+  promises = every_promise()
+  for first in promises {
+    for second in promises {
+      steps: List<Step> = [:propose(:a, first), :propose(:b, second), :trim(:a, span)]
+      _ = expect_agreement(world, [:deal(steps[..2]), :single(steps[2])])
+      _ = expect_agreement(world, [:deal(steps)])
     }
   }
 }

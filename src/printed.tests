@@ -3,11 +3,12 @@
 import json
 import server/scenarios { run_command }
 import ./battery { Limit }
+import ./book { BadStep }
 import ./commitments { Direction }
 import ./main as command
 import ./model {
-  Called, Order, Promise, Ratio, Step, World, cramped_worlds, every_promise, excess,
-  first_unsafe_slot, replay, take_steps, with_right_ids,
+  Called, Order, Promise, Ratio, Span, Step, World, cramped_worlds, every_promise, every_span,
+  excess, first_unsafe_slot, replay, roomy, take_steps, with_right_ids,
 }
 
 type Amount = Decimal(6)
@@ -28,13 +29,17 @@ fn answers_in(output: Str) -> List<Answer> {
   answers
 }
 
+fn span_text(span: Span) -> Text {
+  if span.first == span.last { "{span.first}" } else { "{span.first}-{span.last}" }
+}
+
 fn request_line(step: Step) -> Text {
   match step {
     :propose(id, Promise { kind, direction, span, megawatts }) => {
-      slots = if span.first == span.last { "{span.first}" } else { "{span.first}-{span.last}" }
-      "propose {id.spelling} {kind.name} {direction.name} {slots} {megawatts}\n"
+      "propose {id.spelling} {kind.name} {direction.name} {span_text(span)} {megawatts}\n"
     }
     :cancel(id) => "cancel {id.spelling}\n"
+    :trim(id, span) => "trim {id.spelling} {span_text(span)}\n"
   }
 }
 
@@ -120,6 +125,7 @@ fn expect_true_output(world: World, orders: [Order], output: Str, exit_code: Int
     subject = match order {
       :single(:propose(id, _)) => "propose {id.spelling}"
       :single(:cancel(id)) => "cancel {id.spelling}"
+      :single(:trim(id, _)) => "trim {id.spelling}"
       :deal(_) => "deal PO#7"
     }
 
@@ -127,15 +133,15 @@ fn expect_true_output(world: World, orders: [Order], output: Str, exit_code: Int
     verdict = headline.strip_prefix("line {line_number}: {subject}: ")
       else panic("that answers another request")
     var wanted = promises
-    if take_steps(edit wanted, order.steps()) is some(at) {
+    if take_steps(edit wanted, order.steps()) is some(BadStep { index: at, mistake }) {
       place = if order is :deal(_) { "line {line_number + 1 + at}: " } else { "" }
-      holder = if order.steps()[at] is :cancel(_) {
-        "no commitment has"
-      } else {
-        "a commitment already has"
+      reason = match mistake {
+        :unknown_id => "no commitment has that id"
+        :id_in_use => "a commitment already has that id"
+        :not_covered => "that commitment doesn't cover those slots"
       }
 
-      expect verdict == "error: {place}{holder} that id" and details.is_empty()
+      expect verdict == "error: {place}{reason}" and details.is_empty()
       has_mistake = true
     } else if verdict.strip_prefix("refused: ") is some(reason) {
       expect_replays(reason, details, world, wanted)
@@ -158,6 +164,17 @@ fn audit(world: World, orders: [Order]) -> Text {
   expect run.stderr == ""
   expect_true_output(world, orders, run.stdout, run.exit_code)
   run.stdout
+}
+
+// Checks that each limit was broken by some calls, in this kind of request.
+fn expect_every_breach(answers: [Answer], verb: Str) {
+  for breach in ["would charge", "would discharge", "MWh, above", "MWh, below"] {
+    expect answers.any(
+      answer => answer.headline.contains(verb)
+        and answer.headline.contains(breach)
+        and answer.details[0].starts_with("if ")
+    )
+  }
 }
 
 test "every printed verdict is true" (world: World, orders: List<Order>) with scenarios {
@@ -187,16 +204,28 @@ test "the printed verdicts on any two promises are true" with scenarios {
 
   scenarios.run(command.main, autostart: false, () => {
     answers = cramped_worlds.flat_map(world => answers_in(audit(world, orders)))
+    for verb in ["propose", "cancel", "deal"] { expect_every_breach(answers, verb) }
+  })
+}
 
-    // Each limit was broken by some calls, in a proposal, in a cancellation and in a deal.
-    for verb in ["propose", "cancel", "deal"] {
-      for breach in ["would charge", "would discharge", "MWh, above", "MWh, below"] {
-        expect answers.any(
-          answer => answer.headline.contains(verb)
-            and answer.headline.contains(breach)
-            and answer.details[0].starts_with("if ")
-        )
+test "the printed verdicts on trimming a block beside any promise are true" with scenarios {
+  promises = every_promise()
+  var orders = List<Order>()
+  for first in promises.filter(promise => promise.span == Span { first: 0, last: 2 }) {
+    for second in promises {
+      for span in every_span() {
+        // The last deal leaves the book empty for the next pair.
+        orders.extend([
+          :deal([:propose(:a, first), :propose(:b, second)]),
+          :single(:trim(:a, span)),
+          :deal([:cancel(:a), :cancel(:b)]),
+        ])
       }
     }
+  }
+
+  scenarios.run(command.main, autostart: false, () => {
+    answers = (cramped_worlds[..] + [roomy]).flat_map(world => answers_in(audit(world, orders)))
+    expect_every_breach(answers, "trim")
   })
 }
