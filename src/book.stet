@@ -112,17 +112,46 @@ pub fn Book.cancel(edit self, id: Str) -> Verdict fails Mistake {
 
 // Keeps just these slots of the commitment, unless some pattern of calls could then break a limit.
 pub fn Book.trim(edit self, id: Str, kept: Slots) -> Verdict fails Mistake {
+  spec held = SpecMap.of(old @commitments)
+  spec wanted = after_step(held, :trim(id, kept))
+
+  claim terminates
+  claim never panics
+  claim fails == (mistake_in(held, :trim(id, kept)) is not none)
+  claim if fails {
+    if held.has(id) { fails :not_covered } else { fails :unknown_id }
+  }
+
+  claim if succeeds { @is_outcome(old self, wanted, result) } else { identical(self, old self) }
+
+  // Whatever the verdict, nobody is promised anything new, and no other promise is touched.
+  claim only_gives_up_slots(held, SpecMap.of(@commitments), id)
+
+  // An operator can always trim a standby, or leave a commitment as it is.
+  claim if succeeds and held.get(id) is some(whole) {
+    if whole.kind == :standby or whole.slot_count == kept.slot_count { result is :accepted }
+  }
+
   commitment = @commitments.get(id) else fail :unknown_id
   if not commitment.covers(kept) { fail :not_covered }
   trimmed = commitment.with_slots(kept)
 
-  remove(edit @envelope, commitment)
-  add(edit @envelope, trimmed)
+  proof sums_have_room(@envelope, held)
+  proof range_covers(@envelope, held, id, commitment)
+  exchange(edit @envelope, commitment, trimmed)
+  proof exchanging_keeps_envelope(old @envelope, @envelope, held, id, commitment, trimmed)
   steps: [Step; 1] = [:trim(id, kept)]
   verdict = settle(@battery, edit @commitments, steps, @envelope)
-  if verdict is :refused(_) {
-    remove(edit @envelope, trimmed)
-    add(edit @envelope, commitment)
+  if verdict is :refused(refusal) {
+    // Only the slots that a firm commitment gives up can be needed by others.
+    prove commitment.kind == :firm and trimmed != commitment by {
+      narrower_fits(@battery, old @envelope, @envelope, refusal.breach)
+    }
+
+    proof sums_have_room(@envelope, wanted)
+    proof range_covers(@envelope, wanted, id, trimmed)
+    exchange(edit @envelope, trimmed, commitment)
+    proof same_ranges_are_identical(@envelope, old @envelope)
   }
 
   verdict
@@ -135,7 +164,7 @@ pub fn Book.deal(edit self, steps: [Step]) -> Verdict fails BadStep {
 
   claim terminates
   claim never panics
-  claim fails == not has_right_ids(held, steps)
+  claim fails == not has_no_mistake(held, steps)
   claim if fails BadStep { index, mistake } { is_first_mistake(held, steps, index, mistake) }
   claim if succeeds {
     @is_outcome(old self, after(held, steps), result)
@@ -148,7 +177,7 @@ pub fn Book.deal(edit self, steps: [Step]) -> Verdict fails BadStep {
   var named = Map<Str, Commitment?>(), trial = @envelope
   for index, step in steps {
     // The trial and the named ids describe the book that the steps so far would leave.
-    invariant has_right_ids(held, steps[..index])
+    invariant has_no_mistake(held, steps[..index])
     invariant is_envelope_of(trial, after(held, steps[..index]))
     invariant every id: Text {
       holder(id, named, @commitments) == after(held, steps[..index]).get(id)
@@ -182,8 +211,10 @@ pub fn Book.deal(edit self, steps: [Step]) -> Verdict fails BadStep {
           else fail BadStep { index, mistake: :unknown_id }
         if not commitment.covers(kept) { fail BadStep { index, mistake: :not_covered } }
         trimmed = commitment.with_slots(kept)
-        remove(edit trial, commitment)
-        add(edit trial, trimmed)
+        proof range_covers(trial, so_far, id, commitment)
+        spec before = trial
+        exchange(edit trial, commitment, trimmed)
+        proof exchanging_keeps_envelope(before, trial, so_far, id, commitment, trimmed)
         named[id] = trimmed
       }
     }
@@ -203,6 +234,7 @@ fn settle(
 ) -> Verdict {
   spec wanted = after(SpecMap.of(old commitments), steps)
 
+  proved require has_no_mistake(SpecMap.of(commitments), steps)
   proved require is_envelope_of(trial, after(SpecMap.of(commitments), steps))
 
   claim terminates
@@ -252,7 +284,8 @@ fn holder(
 }
 
 fn add(edit envelope: Envelope, commitment: Commitment) {
-  proved require has_room(envelope)
+  // This allows for an exchange, whose removal may already have used some of the room.
+  proved require is_within(envelope, 1 << 121)
 
   claim differs_by(envelope, old envelope, commitment)
 
@@ -267,6 +300,15 @@ fn remove(edit envelope: Envelope, commitment: Commitment) {
 
   (low, high) = commitment.range()
   envelope.shift(commitment.slot, commitment.last_slot(), -low, -high)
+}
+
+fn exchange(edit envelope: Envelope, outgoing: Commitment, incoming: Commitment) {
+  proved require has_room(envelope), is_as_wide_as(envelope, outgoing)
+
+  claim is_exchange(old envelope, envelope, outgoing, incoming)
+
+  remove(edit envelope, outgoing)
+  add(edit envelope, incoming)
 }
 
 // Returns the commitments that these steps would leave.
@@ -301,15 +343,40 @@ spec fn mistake_in(held: Commitments, step: Step) -> Mistake? {
   }
 }
 
-spec fn has_right_ids(held: Commitments, steps: [Step]) -> Bool {
+spec fn has_no_mistake(held: Commitments, steps: [Step]) -> Bool {
   every index in 0..steps.size {
     mistake_in(after(held, steps[..index]), steps[index]) is none
   }
 }
 
+// Returns true if all that may have changed is that this id's commitment has lost some slots.
+spec fn only_gives_up_slots(held: Commitments, left: Commitments, id: Text) -> Bool {
+  (every other: Text { other == id or left.get(other) == held.get(other) })
+    and match (held.get(id), left.get(id)) {
+      (some(was), some(now)) => (now.kind, now.direction, now.power)
+          == (was.kind, was.direction, was.power)
+        and every slot in now.slot..now.slot + now.slot_count {
+          was.slot <= slot < was.slot + was.slot_count
+        }
+      (none, none) => true
+      else => false
+    }
+}
+
+// A trim in a deal only gives up slots of what the earlier steps left.
+pub proof fn trim_step_only_gives_up_slots(held: Commitments, steps: [Step], index: Int) {
+  require has_no_mistake(held, steps), 0 <= index < steps.size
+
+  claim if steps[index] is :trim(id, _) {
+    only_gives_up_slots(after(held, steps[..index]), after(held, steps[..index + 1]), id)
+  }
+
+  one_more_step(held, steps, index)
+}
+
 spec fn is_first_mistake(held: Commitments, steps: [Step], index: Int, mistake: Mistake) -> Bool {
   0 <= index < steps.size
-    and has_right_ids(held, steps[..index])
+    and has_no_mistake(held, steps[..index])
     and mistake_in(after(held, steps[..index]), steps[index]) == mistake
 }
 
@@ -332,6 +399,8 @@ spec fn is_justified(refusal: Refusal, battery: Battery, wanted: Commitments) ->
 
 // Calls in full every standby that can make the breach worse, of those that the steps would leave.
 fn calls_toward(breach: Breach, commitments: Map<Text, Commitment>, steps: [Step]) -> Calls {
+  proved require has_no_mistake(SpecMap.of(commitments), steps)
+
   claim are_worst_calls(result, after(SpecMap.of(commitments), steps), breach)
 
   var calls = Calls()
@@ -339,7 +408,10 @@ fn calls_toward(breach: Breach, commitments: Map<Text, Commitment>, steps: [Step
     if worst_call(commitment, breach) is some(call) { calls[id] = call }
   }
 
-  for step in steps {
+  for index, step in steps {
+    invariant are_worst_calls(calls, after(SpecMap.of(commitments), steps[..index]), breach)
+
+    proof one_more_step(SpecMap.of(commitments), steps, index)
     match step {
       :propose(id, proposal) if worst_call(proposal, breach) is some(call) => calls[id] = call
       :trim(id, kept) if calls.get(id)?.within(kept.slot, kept.last_slot()) is some(call) =>

@@ -131,6 +131,35 @@ proof fn removing_keeps_envelope(
   claim is_envelope_of(now, held.without(id))
 }
 
+spec fn is_exchange(
+  before: Envelope,
+  now: Envelope,
+  outgoing: Commitment,
+  incoming: Commitment,
+) -> Bool {
+  every slot: Int {
+    now.low(slot)
+        == before.low(slot) - share(outgoing, :bottom, slot) + share(incoming, :bottom, slot)
+      and now.high(slot)
+        == before.high(slot) - share(outgoing, :top, slot) + share(incoming, :top, slot)
+  }
+}
+
+proof fn exchanging_keeps_envelope(
+  before: Envelope,
+  now: Envelope,
+  held: Commitments,
+  id: Text,
+  outgoing: Commitment,
+  incoming: Commitment,
+) {
+  require is_envelope_of(before, held),
+    held.get(id) == outgoing,
+    is_exchange(before, now, outgoing, incoming)
+
+  claim is_envelope_of(now, held.with_entry(id, incoming))
+}
+
 proof fn order_is_ignored(envelope: Envelope, held: Commitments, reordered: Commitments) {
   require is_envelope_of(envelope, held), reordered == held
 
@@ -158,10 +187,10 @@ proof fn range_covers(
   claim is_as_wide_as(envelope, commitment)
 }
 
-spec fn has_room(envelope: Envelope) -> Bool {
-  every slot: Int {
-    -(1 << 120) <= envelope.low(slot) <= envelope.high(slot) <= 1 << 120
-  }
+spec fn has_room(envelope: Envelope) -> Bool { is_within(envelope, 1 << 120) }
+
+spec fn is_within(envelope: Envelope, most: Int) -> Bool {
+  every slot: Int { -most <= envelope.low(slot) <= envelope.high(slot) <= most }
 }
 
 // No book or deal can hold enough commitments to overflow a slot's sums.
@@ -193,9 +222,9 @@ proof fn one_more_step(held: Commitments, steps: [Step], index: Int) {
 
   spec so_far = after(held, steps[..index])
   claim identical(after(held, steps[..index + 1]), after_step(so_far, steps[index]))
-  claim has_right_ids(held, steps[..index + 1])
-    == (has_right_ids(held, steps[..index]) and mistake_in(so_far, steps[index]) is none)
-  claim if has_right_ids(held, steps) { mistake_in(so_far, steps[index]) is none }
+  claim has_no_mistake(held, steps[..index + 1])
+    == (has_no_mistake(held, steps[..index]) and mistake_in(so_far, steps[index]) is none)
+  claim if has_no_mistake(held, steps) { mistake_in(so_far, steps[index]) is none }
 }
 
 proof fn empty_envelope_fits(battery: Battery, envelope: Envelope) {
@@ -338,7 +367,7 @@ proof fn proposals_are_listed(
   require every i in 0..entries.size, j in 0..i { entries[i].key != entries[j].key }
   decreases count
 
-  claim has_right_ids(empty, steps[..count])
+  claim has_no_mistake(empty, steps[..count])
   claim identical(after(empty, steps[..count]).entry_list(), entries[..count])
 
   if count > 0 {
