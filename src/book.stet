@@ -148,8 +148,6 @@ pub fn Book.trim(edit self, id: Str, kept: Slots) -> Verdict fails Mistake {
       narrower_fits(@battery, old @envelope, @envelope, refusal.breach)
     }
 
-    proof sums_have_room(@envelope, wanted)
-    proof range_covers(@envelope, wanted, id, trimmed)
     exchange(edit @envelope, trimmed, commitment)
     proof same_ranges_are_identical(@envelope, old @envelope)
   }
@@ -176,8 +174,9 @@ pub fn Book.deal(edit self, steps: [Step]) -> Verdict fails BadStep {
   // would make a small deal on a large book slow.
   var named = Map<Str, Commitment?>(), trial = @envelope
   for index, step in steps {
-    // The trial and the named ids describe the book that the steps so far would leave.
     invariant has_no_mistake(held, steps[..index])
+
+    // The trial and the named ids describe the book that the steps so far would leave.
     invariant is_envelope_of(trial, after(held, steps[..index]))
     invariant every id: Text {
       holder(id, named, @commitments) == after(held, steps[..index]).get(id)
@@ -370,8 +369,6 @@ pub proof fn trim_step_only_gives_up_slots(held: Commitments, steps: [Step], ind
   claim if steps[index] is :trim(id, _) {
     only_gives_up_slots(after(held, steps[..index]), after(held, steps[..index + 1]), id)
   }
-
-  one_more_step(held, steps, index)
 }
 
 spec fn is_first_mistake(held: Commitments, steps: [Step], index: Int, mistake: Mistake) -> Bool {
@@ -411,7 +408,6 @@ fn calls_toward(breach: Breach, commitments: Map<Text, Commitment>, steps: [Step
   for index, step in steps {
     invariant are_worst_calls(calls, after(SpecMap.of(commitments), steps[..index]), breach)
 
-    proof one_more_step(SpecMap.of(commitments), steps, index)
     match step {
       :propose(id, proposal) if worst_call(proposal, breach) is some(call) => calls[id] = call
       :trim(id, kept) if calls.get(id)?.within(kept.slot, kept.last_slot()) is some(call) =>
