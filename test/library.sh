@@ -12,7 +12,7 @@ cat > src/main.stet <<'END'
 import grid/reserve {
   BadStep, Battery, Book, Breach, Call, Calls, Commitment, Direction, Efficiency, Energy, Fraction,
   Kind, Limit, MegawattHours, Megawatts, Mistake, Power, Refusal, Seconds, Share, Slot, SlotCount,
-  Step, Verdict,
+  Slots, Step, Verdict,
 }
 
 fn battery(slot_seconds: Seconds, start_mwh: Energy, efficiency: Efficiency) -> Battery {
@@ -74,6 +74,11 @@ fn main() {
   show_deal(edit book, [:propose("evening", evening), :cancel("peak")])
   show_deal(edit book, [:propose("evening", evening)])
   Console.print("until {book.commitments["evening"].last_slot()}")
+
+  show(book.trim("evening", Slots { slot: 17, slot_count: 2 }))
+  show(book.trim("evening", Slots { slot: 19 })) catch mistake { show_mistake(mistake) }
+  show_deal(edit book, [:trim("evening", Slots { slot: 17 }), :trim("night", Slots { slot: 3 })])
+  Console.print("until {book.commitments["evening"].last_slot()}")
 }
 END
 
@@ -91,4 +96,8 @@ slot 18: min_energy at -1 if evening discharge 3.000000 16-18
 step 1: unknown_id
 accepted
 until 19
+accepted
+not_covered
+step 1: not_covered
+until 18
 END
