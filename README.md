@@ -1,9 +1,9 @@
 # Reserve commitment envelope
 
 A library that accepts or refuses a grid battery's charge, discharge and standby commitments, and a
-small command that runs it over a file. A proposal, a cancellation or a deal of several is accepted
-just when no pattern of standby calls could then break a power or energy limit, in any slot. A
-refusal shows such a pattern.
+small command that runs it over a file. A proposal, a cancellation, a trim or a deal of several is
+accepted just when no pattern of standby calls could then break a power or energy limit, in any
+slot. A refusal shows such a pattern.
 
 ## The command
 
@@ -26,6 +26,7 @@ line, such as CR alone or an editor's soft line break, since a comment could the
 
     propose ID firm|standby charge|discharge SLOT MW
     cancel ID
+    trim ID SLOT
 
 A firm commitment runs at its power for the whole slot. A standby runs at anything from nothing up
 to its power, as its buyer chooses. The example prints:
@@ -75,12 +76,37 @@ With the example's battery, that prints:
 
 To restore a book, propose its commitments as one deal, in any order.
 
+### Trims
+
+`trim ID SLOT` keeps just those slots of a commitment, and frees the others. Its id, kind, direction
+and power stay the same. It's an error if SLOT has a slot that the commitment doesn't now cover. A
+trim may be a step of a deal, where it acts on what the earlier steps left.
+
+A standby can always be trimmed. A firm commitment's trim is refused if other promises need the
+slots that it gives up, as its cancellation would be.
+
+    propose night firm charge 0-4 2
+    propose peak standby discharge 18 10
+    trim night 0-1
+    trim night 0-2
+    trim night 2-3
+
+With the example's battery, the trims print:
+
+    line 3: trim night: refused: slot 18 would end with 1.1 MWh, below the limit of 2 MWh
+      if peak is called to discharge 10 MW in slot 18
+    line 4: trim night: accepted
+    line 5: trim night: error: that commitment doesn't cover those slots
+
+A slot that's trimmed off counts as if it had never been sold. So don't trim off past slots in which
+the commitment really ran, or the book will forget the energy that they moved.
+
 ### Exit codes
 
 | Exit code | Meaning |
 |-|-|
 | 0 | Every request and deal was accepted or refused |
-| 1 | A request or a step proposed an id that's in use, or canceled one that isn't. The rest were decided |
+| 1 | A request or a step proposed an id that's in use, canceled or trimmed one that isn't, or trimmed a commitment to slots that it doesn't cover. The rest were decided |
 | 2 | The command line or a file is wrong, and nothing was decided |
 | 3 | The output couldn't be written |
 | 141 | The output's reader stopped early, as `head` does |
@@ -116,9 +142,12 @@ Both calls fail if the id is wrong.
 A block is a commitment with a `slot_count`, as in `slot: 16, slot_count: 16` for slots 16 to 31. A
 refusal's calls have one too, and both have `last_slot()`.
 
+`book.trim("dc", Slots { slot: 20, slot_count: 8 })` keeps slots 20 to 27, and returns a verdict. It
+fails with `:unknown_id`, or with `:not_covered` if the commitment lacks any of those slots.
+
 `book.deal([:cancel("night"), :propose("later", later)])` returns one verdict for all of its steps.
-If a step's id is wrong, it fails with `BadStep { index, mistake }` for the first such step,
-counting from 0.
+A step may also be `:trim(id, slots)`. If a step's id or slots are wrong, the deal fails with
+`BadStep { index, mistake }` for the first such step, counting from 0.
 
 ## Rounding and size
 
@@ -134,7 +163,11 @@ list every earlier standby: a year with 17,000 refusals behind 18,000 small stan
 
 A deal is judged once, so that year takes under a second as one deal, even backwards. A block costs
 time and memory for each of its slots. A deal of 35,000 blocks that each cover the year takes about
-ten seconds. Proposing 300 of the longest blocks end to end takes about 15 seconds and 500 MB.
+ten seconds. Trimming the longest block down to one slot, a slot at a time, takes about 15.
+
+A book that's far larger than a year isn't rejected, but each slot in use takes at least 40 bytes.
+Proposing 300 of the longest blocks end to end takes about 15 seconds and 500 MB. A few thousand
+would take gigabytes, and the time grows with the square of their number.
 
 ## What's proved and what's tested
 
@@ -143,21 +176,24 @@ These are proved of the library, for every battery and every sequence of request
   slots, net power stays within its limits in every slot, and so does the stored energy at each
   slot's end. Losses are counted exactly. src/safety.stet has this definition of "safe", and
   src/battery.stet the losses.
-- A proposal, a cancellation or a deal is refused only if the book that it would leave is unsafe.
-  The refusal's calls are ones that that book's buyers may make, and they break the limit that it
-  names, in that slot, reaching the amount given.
+- A proposal, a cancellation, a trim or a deal is refused only if the book that it would leave is
+  unsafe. The refusal's calls are ones that that book's buyers may make, and they break the limit
+  that it names, in that slot, reaching the amount given.
 - No calls at all could break a limit in an earlier slot, or go further past that limit in that
   slot. If the slot could break several limits, the one named is the first in NOTES.md's order.
 - A refusal lists only calls for more than 0 MW in the direction of its limit: those in its slot,
   and for an energy limit, those before it too.
-- An acceptance adds or removes just that commitment, or takes all of that deal's steps in order. A
-  refusal or a wrong id changes nothing.
-- A standby can always be canceled alone.
+- An acceptance adds, removes or trims just that commitment, or takes all of that deal's steps in
+  order. A refusal or an error changes nothing.
+- A trim, alone or as a step, changes nothing but the slots of the commitment that it names, and
+  never gives it a slot that it didn't have. Once it's accepted, just the slots named are left.
+- A standby can always be canceled alone, or trimmed alone to slots that it covers. Any commitment
+  can be trimmed to the slots that it already has.
 - A book's commitments, proposed in any order as one deal to a new book for the same battery, are
   accepted, and give it the same commitments.
-- Every request ends with a verdict, or with the right error if its id is wrong. So does every deal,
-  whose error names its first wrong step. Nothing overflows or panics, however large a deal's sums
-  get, though memory could run out.
+- Every request ends with a verdict, or with the right error if its id or a trim's slots are wrong.
+  So does every deal, whose error names its first wrong step. Nothing overflows or panics, however
+  large a deal's sums get, though memory could run out.
 
 These are proved of the command:
 - The reader of requests skips only blank lines and those that begin with `#`. Every other line
@@ -177,7 +213,8 @@ These are only tested:
   batteries.
 - That another project can import the library and make each call.
 - The order of the printed calls, and the rounding of a printed amount.
-- That a block's limit is 40,000 slots, and that a year as one deal is no slower than it is singly.
+- That a block's limit is 40,000 slots, that a book of ten such blocks is accepted, and that a year
+  as one deal is no slower than it is singly.
 - Reading the battery's file, the messages for bad input and the lines that they name, and the rest
   of the exit codes.
 
