@@ -171,18 +171,24 @@ would take gigabytes, and the time grows with the square of their number.
 
 ## What's proved and what's tested
 
+The proofs are about the commitments that a book holds now, and not about what the battery really
+did. They take each firm commitment to run as promised, and each call to be a whole number of watts,
+steady through its slot. Energy that moved in a slot that's since been trimmed off or canceled isn't
+counted.
+
 These are proved of the library, for every battery and every sequence of requests and deals:
-- Whichever standbys are called, for any whole number of watts up to their power in each of their
-  slots, net power stays within its limits in every slot, and so does the stored energy at each
-  slot's end. Losses are counted exactly. src/safety.stet has this definition of "safe", and
+- The book is always safe. Whichever standbys are called, for any amount up to their power in each
+  of their slots, net power stays within its limits in every slot, and so does the stored energy at
+  each slot's end. Losses are counted exactly. src/safety.stet has this definition of "safe", and
   src/battery.stet the losses.
 - A proposal, a cancellation, a trim or a deal is refused only if the book that it would leave is
-  unsafe. The refusal's calls are ones that that book's buyers may make, and they break the limit
-  that it names, in that slot, reaching the amount given.
-- No calls at all could break a limit in an earlier slot, or go further past that limit in that
-  slot. If the slot could break several limits, the one named is the first in NOTES.md's order.
-- A refusal lists only calls for more than 0 MW in the direction of its limit: those in its slot,
-  and for an energy limit, those before it too.
+  unsafe. That book's buyers could really make the refusal's calls, which would break the limit that
+  it names, in the slot that it names, and reach the amount that it gives.
+- A refusal names the earliest slot in danger, and no other calls could go further past its limit
+  there. If the slot could break several limits, it names the first of charging power, discharging
+  power, maximum energy and minimum energy.
+- A refusal lists only calls that push toward its limit, and none for 0 MW. For a power limit
+  they're in the slot that it names. For an energy limit they may be in earlier slots too.
 - An acceptance adds, removes or trims just that commitment, or takes all of that deal's steps in
   order. A refusal or an error changes nothing.
 - A trim, alone or as a step, changes nothing but the slots of the commitment that it names, and
@@ -200,25 +206,26 @@ These are proved of the command:
   opens a deal, ends one or becomes one request, in order, with its line number and just the name,
   id and values that are written. A deal's steps are the requests between its two lines. It rejects
   the text just when a line breaks the format, or a deal is nested, unopened or unclosed.
-- Unless its output fails, the command makes as many calls to the book as it read deals and single
-  requests.
-- It exits with 3 just when it's told that its output failed, and with 2 only before it has decided
-  anything.
+- The loop that prints the verdicts asks the book for as many as it was given deals and single
+  requests, unless its output fails. Only that count is proved.
+- The command exits with 3 just when writing the verdicts returns an error, and with 2 only before
+  it has decided anything.
 
 The proofs stop at the verdict that the book returns, and say nothing of the text that's printed.
 These are only tested:
-- That the command hands the file to the reader, and each request and deal to the book, unchanged,
-  and prints every verdict truly. The tests read each refusal's calls back from the output, and
-  replay them in a separate model, which tries every pattern of whole-megawatt calls on small
-  batteries.
+- That the command hands the whole file to the reader, puts every request and deal unchanged to one
+  book for your battery, and prints every verdict truly. The tests read each refusal's calls back
+  from the output, and replay them in a separate model, which tries every pattern of whole-megawatt
+  calls on small batteries.
 - That another project can import the library and make each call.
 - The order of the printed calls, and the rounding of a printed amount.
-- That a block's limit is 40,000 slots, that a book of ten such blocks is accepted, and that a year
-  as one deal is no slower than it is singly.
+- That the reader's limits are the ones given above: 40,000 slots, 10⁹ MW and six decimal places.
+- That a book of ten of the longest blocks is accepted, and that a year as one deal is no slower
+  than it is singly.
 - Reading the battery's file, the messages for bad input and the lines that they name, and the rest
   of the exit codes.
 
 One thing is checked at run time: that a breach's amount fits in 128 bits as it's rounded for
 printing. The command would panic if it didn't, and a test prints the deepest breach.
 
-The proofs take a call to be steady through each slot. NOTES.md has the other rules.
+NOTES.md has the other rules.
