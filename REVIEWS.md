@@ -47,3 +47,39 @@ example/battery.json, except for the third.
 Two things that README.md names were seen, and are unlikely to hurt: 300 of the longest blocks end
 to end took 24 seconds, and a refusal names a standby even when the firm commitments alone break the
 limit. Also, `--help` to a full disk exits with 101, which isn't in README.md's table.
+
+## 2027-01-06, a second look (9151898)
+
+**No bug found.** The four items above still stand.
+
+### What was tried
+- The ticket's second rule, against a build from before trims (61a85f9). Six large files with no
+  trim gave the same output, in the same time to within noise: a shuffled year, overlapping blocks,
+  amending deals, refusals, a million proposals and cancellations, and long ids that look alike.
+- A year of day-ahead trading, with each standby trimmed as its slots pass. Those 109,308 requests
+  took 11 seconds, or 0.06 as one deal. Also a book that grew to 350,400 commitments and was emptied.
+- Missing, extra, empty and swapped arguments, and `-`. Byte order marks, UTF-16, invisible
+  characters and terminal escapes. Ids and names such as `end` and `#`. Numbers that would wrap at
+  64 bits, huge exponents, and a JSON field that's repeated under an escaped name.
+- Misusing the library from another project. Changing a book's battery or commitments directly
+  doesn't compile. An invalid block, trim or battery stops the caller before it reaches the book.
+  Empty ids work, and a refusal keeps its calls after the book changes. The unproved guards that
+  `stet add` mentions are ruled out by claims, as `stet review --guards` shows.
+
+### For the owner to decide
+NOTES.md or README.md allows each of these. The first two use example/battery.json.
+
+1. **Joining two files can hide a request, with no warning.** Let monday.txt be
+   `propose a firm discharge 0 1` and then `# next day`, with no ending on that last line. Let
+   tuesday.txt be `propose b firm discharge 1 5` and then `propose c firm discharge 2 5`. With
+   `cat monday.txt tuesday.txt` piped in, `b` becomes part of the comment and gets no verdict. So `c`
+   is accepted, and the exit code is 0. With the ending, `c` is refused at -3.75 MWh. The command
+   can't tell once they're joined, but if the last line needed an ending, monday.txt would be
+   rejected when it was run alone. This bears on item 2 above.
+2. **Two ids can look the same.** `propose a firm charge 0 1`, and then the same line with a
+   zero-width space (U+200B) after the `a`, are both accepted. So a line that's pasted twice can
+   count a charge twice, where a plain repeat is an error. Should an id with an invisible character
+   be bad input?
+3. **Five-minute slots are past the size that's served.** A year-long block, `0-105119`, is bad
+   input, and a year of single slots took 39 seconds. In a quarter-hour year with ten commitments
+   in each slot, 35,040 refusals took 40 seconds. Both times fit the costs in README.md.
