@@ -452,3 +452,24 @@ test "nothing is decided if a trim is garbled" with scenarios {
   )
   expect_run(10, "propose dc standby discharge 0-3 1.6\n{trim}\n", rejected("line 2: {message}"))
 }
+
+fn cut_short(line_number: Int) -> CommandResult {
+  rejected(
+    "line {line_number}: this line's ending is missing (LF or CR LF), so it may have been cut short"
+  )
+}
+
+test "nothing is decided if the last line has no ending" with scenarios {
+  (input, line_number) = each(
+    ("propose dc standby discharge 16-31 0.4\ntrim dc 20", 2),
+    ("propose a1 standby discharge 1 1\npropose a10 standby discharge 2 1\ncancel a1", 3),
+    ("propose a firm discharge 0 1\n# next day", 2),
+    ("propose a firm discharge 0 1\n  ", 2),
+    ("propose a firm discharge 0 1\r\npropose b firm discharge 1 1\r", 2),
+  )
+  with_tool(() => {
+    write_file("requests", input)
+    expect run_command("battery requests") == cut_short(line_number)
+    expect run_command("battery", input: input) == cut_short(line_number)
+  })
+}
