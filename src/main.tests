@@ -473,3 +473,50 @@ test "nothing is decided if the last line has no ending" with scenarios {
     expect run_command("battery", input: input) == cut_short(line_number)
   })
 }
+
+test "requests are decided only if a cut falls between lines, and outside a deal" with scenarios {
+  ending = each("\n", "\r\n")
+  lines = [
+    "# Überlandwerk",
+    "propose 電池10 standby discharge 16-31 0.25",
+    " \u{3000}",
+    "\u{3000}",
+    "deal évening",
+    "  trim 電池10 20-27",
+    "end",
+    "cancel 電池10",
+  ]
+  whole = lines.map(line => "{line}{ending}").join("")
+  with_tool(
+    () => for size in 0..=whole.size {
+      input = whole.bytes[..size]  // This may end inside a character.
+      ended = input.count(byte => byte == '\n')
+      run = run_command("battery", input: input)
+      if size > 0 and input[size - 1] != '\n' {
+        expect run == cut_short(ended + 1)
+      } else if ended is 5 | 6 {
+        expect run == rejected("line 5: this deal is never closed by `end`")
+      } else {
+        expect (run.exit_code, run.stderr) == (0, "")
+        expect run.stdout.count(": accepted\n") == [2, 7, 8].count(line => line <= ended)
+      }
+    }
+  )
+}
+
+test "a malformed line is named ahead of a later line's missing ending" with scenarios {
+  with_tool(() => {
+    expect run_command("battery", input: "end\ncancel a")
+      == rejected("line 1: there's no open deal to end")
+    expect run_command("battery", input: [0xff, '\n', '#']) == rejected("the requests aren't UTF-8")
+    expect run_command("battery", input: ['#', '\n', 0xff]) == cut_short(2)
+  })
+}
+
+test "empty requests and the battery's file need no ending" with scenarios {
+  input = each("", "\u{feff}")
+  with_tool(() => {
+    write_file("battery", battery_json.trim())
+    expect run_command("battery", input: input) == CommandResult {}
+  })
+}

@@ -51,6 +51,9 @@ pub fn parse(text: Str) -> List<Order> fails BadLine {
     every order in result { is_order_in(lines, order) }
   }
 
+  // Requests that are cut inside a line are never read.
+  claim if succeeds { not is_cut(text) }
+
   // A file is rejected just when one of its lines is wrong, or its deals and ends don't pair up.
   claim fails == ((any line in lines { is_wrong(line) }) or not are_paired(lines))
 
@@ -159,6 +162,11 @@ fn parse_slot(word: Str) -> Slot? { Slot.of(try word.to_int()) }
 fn parse_power(word: Str) -> Power? { Power.of(try Megawatts.read(word)) }
 
 // The rest of this file is the format that the claims are stated in.
+
+// A byte order mark isn't part of a line, and is all that some editors save of an empty file.
+spec fn is_cut(text: Str) -> Bool {
+  text.size > 0 and text[text.size - 1] != '\n' and text != "\u{feff}"
+}
 
 spec fn may_be_skipped(line: Str) -> Bool { line.is_blank() or line.trim_start().get(0) == '#' }
 
