@@ -22,6 +22,7 @@
    always accepted. That's how a book is restored.
 8. A trim changes nothing but the slots of the commitment that I named, and never gives it a slot
    that it didn't have.
+9. Requests that are cut inside a line are never decided.
 
 ## Other rules
 - Opposite commitments in one slot net off. The power limits and the losses apply to a slot's net
@@ -35,8 +36,9 @@
 - A book that's far larger than a year isn't rejected. README.md says what it costs.
 - A refusal lists the worst calls, and not the fewest. So buyers are named even when the firm
   commitments alone break the limit.
-- The last line needs no ending. So a file that's cut inside its last number reads as a smaller
-  commitment, 1 MW for 10.
+- A missing ending is reported ahead of anything else that's wrong with that line, even bytes that
+  aren't UTF-8, and ahead of a deal that it leaves open. An earlier malformed line comes first.
+- Requests that hold only a byte order mark are empty, and need no ending.
 - A block is one commitment, with one id, for the same power in each of 1 to 40,000 slots in a row.
   One that runs backwards, or is longer, is bad input, and the library can't be given one.
 - A trim keeps one run of a commitment's slots, and frees the others. It's an error, and safety

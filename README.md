@@ -28,6 +28,10 @@ line, such as CR alone or an editor's soft line break, since a comment could the
     cancel ID
     trim ID SLOT
 
+The last line needs its ending too, even if it's a comment or only spaces. Without one, the requests
+may have been cut short, so nothing is decided. Empty input is fine, and the battery's file needs no
+ending. A cut exactly between lines can't be detected, and nor can two files that are already joined.
+
 A firm commitment runs at its power for the whole slot. A standby runs at anything from nothing up
 to its power, as its buyer chooses. The example prints:
 
@@ -205,7 +209,8 @@ These are proved of the command:
 - The reader of requests skips only blank lines and those that begin with `#`. Every other line
   opens a deal, ends one or becomes one request, in order, with its line number and just the name,
   id and values that are written. A deal's steps are the requests between its two lines. It rejects
-  the text just when a line breaks the format, or a deal is nested, unopened or unclosed.
+  the text just when its last line has no ending, a line breaks the format, or a deal is nested,
+  unopened or unclosed.
 - The loop that prints the verdicts asks the book for as many as it was given deals and single
   requests, unless its output fails. Only that count is proved.
 - The command exits with 3 just when writing the verdicts returns an error, and with 2 only before

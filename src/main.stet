@@ -31,7 +31,10 @@ fn main() -> u8 {
     return bad_input("{e}")
   }
 
-  text = input.utf8() else return bad_input("the requests aren't UTF-8")
+  // A cut can split a character, so a last line with no ending is left for the reader to reject.
+  ended_size = input.find_last('\n').map(at => at + 1) else 0
+  if input[..ended_size].utf8() is none { return bad_input("the requests aren't UTF-8") }
+  text = input.utf8_lossy()
 
   // Every line is read first, since skipping a garbled one could change the verdicts after it.
   batch = requests.parse(text) catch e {

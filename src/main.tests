@@ -48,10 +48,10 @@ test "a wrong id is reported, and the rest is still decided" with scenarios {
 
 test "nothing is decided unless all the requests can be read" with scenarios {
   with_tool(() => {
-    expect run_command("battery", input: "propose a firm charge 0 1\npropose b firm up 0 1")
+    expect run_command("battery", input: "propose a firm charge 0 1\npropose b firm up 0 1\n")
       == rejected("line 2: the direction must be charge or discharge")
     expect run_command("battery missing") == rejected(`"missing": no such file or folder`)
-    write_file("binary", [0xff])
+    write_file("binary", [0xff, '\n'])
     expect run_command("battery binary") == rejected("the requests aren't UTF-8")
   })
 }
@@ -118,6 +118,7 @@ test "a refusal shows a block's slots that bear on it, by the first of those" wi
     propose c firm discharge 7-7 7.5
     cancel b
     propose c firm discharge 7-7 6.4
+
     """
   stdout = """
     line 1: propose b: accepted
@@ -155,6 +156,7 @@ test "a deal moves a purchase that a later promise needs" with scenarios {
       cancel night
     end
     cancel later
+
     """
   stdout = """
     line 1: propose night: accepted
@@ -190,6 +192,7 @@ test "a deal sells a two-way block whole, or amends one" with scenarios {
     propose top firm charge 4 5
     cancel down
     propose top firm charge 4 5
+
     """
   stdout = """
     line 1: deal dc: refused: slot 3 would end with 0 MWh, below the limit of 2 MWh
@@ -227,6 +230,7 @@ test "a deal's first wrong id is reported, and the rest is still decided" with s
     end
     cancel b
     cancel a
+
     """
   stdout = """
     line 1: propose a: accepted
@@ -250,6 +254,7 @@ test "a deal restores a book whose commitments rely on each other" with scenario
     end
     propose last standby charge 9223372036854775805-9223372036854775807 2
     cancel offset
+
     """
   stdout = """
     line 1: deal restore: accepted
@@ -279,7 +284,7 @@ test "nothing is decided unless each deal has its own end" with scenarios {
 }
 
 test "a deal's name is printed as an id is" with scenarios {
-  expect_run(10, "deal \u{1b}cÜ#\nend", CommandResult {
+  expect_run(10, "deal \u{1b}cÜ#\nend\n", CommandResult {
     stdout: "line 1: deal \u{fffd}cÜ#: accepted\n",
   })
 }
@@ -291,6 +296,7 @@ test "a trim frees the first hours of a standby" with scenarios {
     trim dc 2-3
     propose sale firm discharge 5 3.2
     propose more firm discharge 6 0.8
+
     """
   stdout = """
     line 1: propose dc: accepted
@@ -314,6 +320,7 @@ test "a block can be trimmed to itself, and then again and again" with scenarios
     trim down 5
     propose buy firm charge 7 9
     propose top firm charge 8 1
+
     """
   stdout = """
     line 1: propose down: accepted
@@ -338,6 +345,7 @@ test "a firm block can be trimmed at both ends, and then canceled" with scenario
     propose noon firm charge 12 5
     cancel night
     propose late firm charge 13 7
+
     """
   stdout = """
     line 1: propose night: accepted
@@ -362,6 +370,7 @@ test "a trim's wrong id or slots are reported, and the rest is still decided" wi
     trim dc 5-7
     trim dc 9
     propose sale firm discharge 8 5
+
     """
   stdout = """
     line 1: propose dc: accepted
@@ -390,6 +399,7 @@ test "a trim in a deal acts on what the earlier steps left" with scenarios {
       trim sale 4-5
       trim dc 0-1
     end
+
     """
   stdout = """
     line 1: propose dc: accepted
@@ -415,6 +425,7 @@ test "a trim's mistake in a deal is named by its line" with scenarios {
       trim dc 1
     end
     trim dc 0
+
     """
   stdout = """
     line 1: propose dc: accepted
@@ -432,6 +443,7 @@ test "a trim is refused if a later promise needs the slots that it gives up" wit
     propose peak standby discharge 18 10
     trim night 0-1
     trim night 0-2
+
     """
   stdout = """
     line 1: propose night: accepted

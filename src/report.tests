@@ -7,7 +7,7 @@ import ./samples { lossless }
 // Returns what's said about the last of these requests.
 fn last_verdict(battery: Battery, lines: [Str]) -> Text {
   var book = Book.new(battery), text = ""
-  for order in requests.parse(lines.join("\n")) {
+  for order in requests.parse(lines.join("\n") + "\n") {
     :single(Request { id, action: :propose(proposal), .. }) =
       order else panic("these tests only propose")
     text = verdict_text(order, book.propose(id, proposal), battery)

@@ -23,6 +23,7 @@ pub type Order = single(Request) | deal(Deal)
 type Line = request(Str, Action) | deal(Str) | end
 
 pub table Problem | message: LogLine {
+  no_ending       | "this line's ending is missing (LF or CR LF), so it may have been cut short"
   bad_ending      | "a line must end with LF or CR LF, and not with CR alone or another line break"
   bad_form        | "expected `propose ID KIND DIRECTION SLOT MW` or `cancel ID`, or `deal NAME` or `end`, or `trim ID SLOT`"
   bad_kind        | "the kind must be firm or standby"
@@ -54,12 +55,13 @@ pub fn parse(text: Str) -> List<Order> fails BadLine {
   // Requests that are cut inside a line are never read.
   claim if succeeds { not is_cut(text) }
 
-  // A file is rejected just when one of its lines is wrong, or its deals and ends don't pair up.
-  claim fails == ((any line in lines { is_wrong(line) }) or not are_paired(lines))
+  // Otherwise a file is rejected just when a line is wrong, or its deals and ends don't pair up.
+  claim fails == (is_cut(text) or (any line in lines { is_wrong(line) }) or not are_paired(lines))
 
   var orders = List<Order>(), steps = List<Request>()
   var opening: (Int, Str)? = none  // The open deal's line number and name.
-  for index, line in text.lines() {
+  text_lines = text.lines()
+  for index, line in text_lines {
     invariant orders.flat_map(order => line_indexes(order)) + open_indexes(opening, steps)
       == range_list(0, index).filter(at => not may_be_skipped(lines[at]))
     invariant every order in orders { is_order_in(lines, order) }
@@ -73,9 +75,15 @@ pub fn parse(text: Str) -> List<Order> fails BadLine {
     invariant depth(lines[..index]) == if opening is none { 0 } else { 1 }
     invariant every count in 0..=index { 0 <= depth(lines[..count]) <= 1 }
     invariant every earlier in lines[..index] { not is_wrong(earlier) }
+    invariant if is_cut(text) { index < lines.size }
 
     proof one_more_line(lines, index)
     line_number = index + 1
+
+    // What's left of a cut line may read as another request, so it isn't looked at.
+    if line_number == text_lines.size and not text.ends_with("\n") {
+      fail BadLine { line_number, problem: :no_ending }
+    }
 
     // An editor may show this as several lines, and a comment on the first would hide the rest.
     if has_inner_break(line) { fail BadLine { line_number, problem: :bad_ending } }

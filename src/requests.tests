@@ -1,11 +1,11 @@
 fn action_in(line: Str) -> Action {
-  [:single(request)] = parse(line) else panic("that isn't one request")
+  [:single(request)] = parse("{line}\n") else panic("that isn't one request")
   request.action
 }
 
 test "requests are read with their line numbers" {
   proposal = Commitment { kind: :standby, direction: :discharge, slot: 18, power: 2.5 }
-  expect parse("# Monday\r\n\n  propose  a\tstandby discharge 18 2.5\r\ncancel a") == [
+  expect parse("# Monday\r\n\n  propose  a\tstandby discharge 18 2.5\r\ncancel a\n") == [
     :single(Request { line_number: 3, id: "a", action: :propose(proposal) }),
     :single(Request { line_number: 4, id: "a", action: :cancel }),
   ]
@@ -13,7 +13,7 @@ test "requests are read with their line numbers" {
 
 test "a # only begins a comment at the start of a line" {
   proposal = Commitment { kind: :firm, direction: :discharge, slot: 0, power: 1 }
-  expect parse("propose PO#7 firm discharge 0 1\n \t#cancel PO#7\ncancel #7\ncancel PO#") == [
+  expect parse("propose PO#7 firm discharge 0 1\n \t#cancel PO#7\ncancel #7\ncancel PO#\n") == [
     :single(Request { line_number: 1, id: "PO#7", action: :propose(proposal) }),
     :single(Request { line_number: 3, id: "#7", action: :cancel }),
     :single(Request { line_number: 4, id: "PO#", action: :cancel }),
@@ -23,10 +23,15 @@ test "a # only begins a comment at the start of a line" {
 test "a comment can't swallow the requests in a file whose lines end with CR alone" {
   expect parse("# Monday\rpropose a firm charge 0 1\r") fails BadLine {
     line_number: 1,
+    problem: :no_ending,
+  }
+
+  expect parse("# Monday\rpropose a firm charge 0 1\r\n") fails BadLine {
+    line_number: 1,
     problem: :bad_ending,
   }
 
-  expect parse("# Monday\r\r\ncancel a\r").size == 1
+  expect parse("# Monday\r\r\ncancel a\r\r\n").size == 1
 }
 
 test "a comment can't swallow a request that follows a soft line break" {
@@ -42,7 +47,7 @@ test "a comment can hold any character but those that Unicode says end a line" {
     character = Char.of(u32(code)) else continue
     if character == '\n' { continue }
 
-    text = "# Monday{character}cancel a"
+    text = "# Monday{character}cancel a\n"
     is_gap = character == '\t' or unicode.category(character) == :space_separator
     if is_gap or not character.is_space() {
       expect parse(text).is_empty()
@@ -94,7 +99,7 @@ test "a bad line is named, and no number is rounded to fit" {
     ("propose a firm charge 1 NaN", :bad_power),
   ]
   for (line, expected) in cases {
-    _ = parse("cancel a\n{line}") catch e {
+    _ = parse("cancel a\n{line}\n") catch e {
       expect e == BadLine { line_number: 2, problem: expected }
       continue
     }
@@ -125,7 +130,7 @@ test "a block includes both of its ends" {
 }
 
 test "a deal holds the requests up to its end" {
-  text = "cancel a\ndeal end\n  cancel deal\n\n# end\ncancel c\n end \r\ndeal end\nend"
+  text = "cancel a\ndeal end\n  cancel deal\n\n# end\ncancel c\n end \r\ndeal end\nend\n"
   steps: List<Request> = [
     Request { line_number: 3, id: "deal", action: :cancel },
     Request { line_number: 6, id: "c", action: :cancel },
@@ -139,12 +144,12 @@ test "a deal holds the requests up to its end" {
 
 test "a deal that's nested, stray or unclosed is named by its line" {
   (text, line_number, problem): (Str, Int, Problem) = each(
-    ("deal outer\ncancel a\ndeal inner\nend\nend", 3, :nested_deal),
-    ("cancel a\nend", 2, :stray_end),
-    ("deal a\nend\nend\ngarbled", 3, :stray_end),
+    ("deal outer\ncancel a\ndeal inner\nend\nend\n", 3, :nested_deal),
+    ("cancel a\nend\n", 2, :stray_end),
+    ("deal a\nend\nend\ngarbled\n", 3, :stray_end),
     ("deal a\nend\ndeal cut\ncancel a\n", 3, :unclosed_deal),
-    ("deal a\n# end", 1, :unclosed_deal),
-    ("deal a\ngarbled\nend", 2, :bad_form),
+    ("deal a\n# end\n", 1, :unclosed_deal),
+    ("deal a\ngarbled\nend\n", 2, :bad_form),
   )
   _ = parse(text) catch e {
     expect e == BadLine { line_number, problem }
