@@ -3,6 +3,7 @@ import server/scenarios { CommandResult, run_command, write_file }
 
 const battery_json: Str = embed "../example/battery.json"
 const example_requests: Str = embed "../example/requests.txt"
+const readme: Str = embed "../README.md"
 
 fn with_tool(scene: fn()) {
   scenarios.run(main, autostart: false, files: [("battery", battery_json)], scene)
@@ -531,4 +532,39 @@ test "empty requests and the battery's file need no ending" with scenarios {
     write_file("battery", battery_json.trim())
     expect run_command("battery", input: input) == CommandResult {}
   })
+}
+
+test "the help warns against trimming or canceling slots that ran" with scenarios {
+  with_tool(() => {
+    run = run_command("--help")
+    expect (run.exit_code, run.stderr) == (0, "")
+    expect run.stdout.starts_with("usage: envelope BATTERY [REQUESTS]\n")
+    expect run.stdout.contains("Don't trim or cancel slots that ran")
+  })
+}
+
+fn as_code_block(text: Str) -> Text { "\n\n{text.lines().map(line => "    {line}\n").join("")}\n" }
+
+test "README.md shows how to record a called standby, and that runs as shown" with scenarios {
+  input = """
+    propose dc standby discharge 0-3 1.6
+    deal ran
+      trim dc 2-3
+      propose dc-ran firm discharge 1 0.8
+    end
+    propose peak standby discharge 18 3.2
+    propose peak standby discharge 18 2.4
+
+    """
+  stdout = """
+    line 1: propose dc: accepted
+    line 2: deal ran: accepted
+    line 6: propose peak: refused: slot 18 would end with 1 MWh, below the limit of 2 MWh
+      if dc is called to discharge 1.6 MW in slots 2-3
+      if peak is called to discharge 3.2 MW in slot 18
+    line 7: propose peak: accepted
+
+    """
+  expect_run(10, input, CommandResult { stdout })
+  expect readme.contains(as_code_block(input)) and readme.contains(as_code_block(stdout))
 }
