@@ -30,7 +30,7 @@ line, such as CR alone or an editor's soft line break, since a comment could the
 
 The last line needs its ending too, even if it's a comment or only spaces. Without one, the requests
 may have been cut short, so nothing is decided. Empty input is fine, and the battery's file needs no
-ending. A cut exactly between lines can't be detected, and nor can two files that are already joined.
+ending. A cut exactly between lines or two files that are already joined can't be detected.
 
 A firm commitment runs at its power for the whole slot. A standby runs at anything from nothing up
 to its power, as its buyer chooses. The example prints:
@@ -102,8 +102,36 @@ With the example's battery, the trims print:
     line 4: trim night: accepted
     line 5: trim night: error: that commitment doesn't cover those slots
 
-A slot that's trimmed off counts as if it had never been sold. So don't trim off past slots in which
-the commitment really ran, or the book will forget the energy that they moved.
+### Slots that ran
+
+The book can't tell what ran, and a slot that's trimmed off or canceled counts as if it had never
+been sold. If energy moved in it, the book forgets that, and could sell the same energy twice. So as
+time passes:
+- Keep firm slots that ran. Don't trim them off, or cancel their commitment.
+- Trim a standby's past slots off if it wasn't called in them.
+- If it was called, make one deal that trims it and proposes what ran as firm, with a new id for
+  each run of slots at one power. If none of its slots is left, have the deal cancel it instead.
+
+Here slots 0 and 1 have passed, and `dc` was called for 0.8 MW in slot 1:
+
+    propose dc standby discharge 0-3 1.6
+    deal ran
+      trim dc 2-3
+      propose dc-ran firm discharge 1 0.8
+    end
+    propose peak standby discharge 18 3.2
+    propose peak standby discharge 18 2.4
+
+With the example's battery, that prints:
+
+    line 1: propose dc: accepted
+    line 2: deal ran: accepted
+    line 6: propose peak: refused: slot 18 would end with 1 MWh, below the limit of 2 MWh
+      if dc is called to discharge 1.6 MW in slots 2-3
+      if peak is called to discharge 3.2 MW in slot 18
+    line 7: propose peak: accepted
+
+After the trim alone, line 6 would have been accepted, though it needs the 1 MWh that the call took.
 
 ### Exit codes
 

@@ -15,6 +15,8 @@ import ./requests { Order, Request }
 // of REQUESTS, or of standard input, is `propose ID firm|standby charge|discharge SLOT MW`,
 // `cancel ID` or `trim ID SLOT`, which keeps just those slots. SLOT may be a block, FIRST-LAST. The
 // requests between the lines `deal NAME` and `end` are accepted or refused together.
+// Don't trim or cancel slots that ran, since they then count as never sold, and their energy could
+// be sold twice. Record a called standby by one deal that trims it and proposes what ran as firm.
 data Options { battery: cli.File, requests: cli.File? }
 
 Options is cli.Cli { battery as "BATTERY", requests as "REQUESTS" }
