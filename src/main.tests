@@ -568,3 +568,50 @@ test "README.md shows how to record a called standby, and that runs as shown" wi
   expect_run(10, input, CommandResult { stdout })
   expect readme.contains(as_code_block(input)) and readme.contains(as_code_block(stdout))
 }
+
+fn hidden_in_id(line_number: Int, code: Str) -> CommandResult {
+  rejected(
+    "line {line_number}: an id can't hold {code}, or any control, space or invisible character"
+  )
+}
+
+test "a pasted repeat with a hidden character can't count a charge twice" with scenarios {
+  (hidden, code) = each(("\u{200b}", "U+200B"), ("\u{a0}", "U+00A0"), ("\u{1}", "U+0001"))
+  input = """
+    propose night firm charge 0 5
+    propose night{hidden} firm charge 0 5
+    propose peak standby discharge 18-19 6
+
+    """
+  expect_run(10, input, hidden_in_id(2, code))
+}
+
+test "the first step with a hidden character in its id is named" with scenarios {
+  input = """
+    propose dc standby discharge 0-3 1
+    deal swap
+      trim dc\u{a0} 1-3
+      cancel d\u{1}c
+    end
+
+    """
+  expect_run(10, input, hidden_in_id(3, "U+00A0"))
+}
+
+test "an id may be in any script, and a comment may hide characters" with scenarios {
+  input = """
+    # pasted\u{200b} note\r
+    propose café firm charge 0 5\r
+    propose 電池 standby discharge 18-19 5\r
+    cancel café\r
+
+    """
+  stdout = """
+    line 2: propose café: accepted
+    line 3: propose 電池: accepted
+    line 4: cancel café: refused: slot 19 would end with -2.5 MWh, below the limit of 2 MWh
+      if 電池 is called to discharge 5 MW in slots 18-19
+
+    """
+  expect_run(10, input, CommandResult { stdout })
+}
