@@ -55,7 +55,12 @@ pub fn parse(text: Str) -> List<Order> fails BadLine {
   // Requests that are cut inside a line are never read.
   claim if succeeds { not is_cut(text) }
 
-  // Otherwise a file is rejected just when a line is wrong, or its deals and ends don't pair up.
+  // No request or step has an id that could differ from another by something that doesn't show.
+  claim if succeeds {
+    every order in result { has_visible_ids(order) }
+  }
+
+  // A file is rejected just when it's cut, a line is wrong, or its deals and ends don't pair up.
   claim fails == (is_cut(text) or (any line in lines { is_wrong(line) }) or not are_paired(lines))
 
   var orders = List<Order>(), steps = List<Request>()
@@ -186,6 +191,26 @@ spec fn is_wrong(line: Str) -> Bool {
 // Besides LF, these are the characters that Unicode says end a line.
 spec fn is_split(line: Str) -> Bool {
   any c in line.char_list() { Int(c) is 0xb..=0xd | 0x85 | 0x2028 | 0x2029 }
+}
+
+spec fn has_visible_ids(order: Order) -> Bool {
+  match order {
+    :single(request) => is_visible(request.id)
+    :deal(deal) => deal.steps.all(step => is_visible(step.id))
+  }
+}
+
+spec fn is_visible(id: Str) -> Bool {
+  every c in id.char_list() {
+    not (is_control(Int(c)) or is_white_space(Int(c)) or unicode.is_default_ignorable(c))
+  }
+}
+
+spec fn is_control(code: Int) -> Bool { code is 0..=0x1f | 0x7f..=0x9f }
+
+spec fn is_white_space(code: Int) -> Bool {
+  code is 0x9..=0xd | 0x20 | 0x85 | 0xa0 | 0x1680
+    or code is 0x2000..=0x200a | 0x2028 | 0x2029 | 0x202f | 0x205f | 0x3000
 }
 
 spec fn is_request(line: Str) -> Bool {
