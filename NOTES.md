@@ -23,6 +23,8 @@
 8. A trim changes nothing but the slots of the commitment that I named, and never gives it a slot
    that it didn't have.
 9. Requests that are cut inside a line are never decided.
+10. The command never takes an id that has a control character, or one that Unicode calls white
+    space or default ignorable.
 
 ## Other rules
 - Opposite commitments in one slot net off. The power limits and the losses apply to a slot's net
@@ -57,7 +59,9 @@
 - A commitment for 0 MW is accepted, and takes up its id like any other. No refusal lists a call on
   it.
 - Ids are compared exactly. An id is free again once it's canceled, and a refused proposal never
-  takes one. The command prints a control character in an id, or in a deal's name, as U+FFFD.
+  takes one. The command prints a control character in a deal's name as U+FFFD.
+- A bad character in an id is reported ahead of its line's other faults, except a missing ending.
+  A CR or a form feed ends an id as a space does. One that splits a line is named, as in `U+000D`.
 - A `#` only begins a comment at the start of a line, after any spaces. Elsewhere it's an ordinary
   character, so an id may contain one, and a comment can't follow a request.
 - If a slot could break several limits, the refusal names the first of charging power, discharging

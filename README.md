@@ -32,6 +32,12 @@ The last line needs its ending too, even if it's a comment or only spaces. Witho
 may have been cut short, so nothing is decided. Empty input is fine, and the battery's file needs no
 ending. A cut exactly between lines or two files that are already joined can't be detected.
 
+An ID may be in any script, such as `café` or `電池`. It's bad input if it has a control character, or
+one that Unicode calls white space or default ignorable, such as a no-break or zero-width space. The
+message names the first, as in `U+200B`. Ids whose visible letters merely look alike are still
+different, as are a Latin and a Cyrillic `a`, or `é` as one character and as two. Comments, deals'
+names and the library's ids have no such rule.
+
 A firm commitment runs at its power for the whole slot. A standby runs at anything from nothing up
 to its power, as its buyer chooses. The example prints:
 
@@ -239,6 +245,9 @@ These are proved of the command:
   id and values that are written. A deal's steps are the requests between its two lines. It rejects
   the text just when its last line has no ending, a line breaks the format, or a deal is nested,
   unopened or unclosed.
+- No request or step that it reads has an id with a control character, white space or a default
+  ignorable. Which characters are default ignorable comes from Stet's Unicode library, and is tested
+  here against a list, for every character.
 - The loop that prints the verdicts asks the book for as many as it was given deals and single
   requests, unless its output fails. Only that count is proved.
 - The command exits with 3 just when writing the verdicts returns an error, and with 2 only before

@@ -40,7 +40,7 @@ fn main() -> u8 {
 
   // Every line is read first, since skipping a garbled one could change the verdicts after it.
   batch = requests.parse(text) catch e {
-    return bad_input("line {e.line_number}: {e.problem.message}")
+    return bad_input("line {e.line_number}: {e.problem.message()}")
   }
 
   has_mistake = print_verdicts(battery, batch) catch e {

@@ -1,6 +1,6 @@
 import ./battery { Power }
 import ./book { Book }
-import ./commitments { Direction }
+import ./commitments { Commitment, Direction }
 import ./envelope { Slot }
 import ./samples { lossless }
 
@@ -108,7 +108,12 @@ test "an id is printed as it was written" {
 }
 
 test "an id can't send codes to the terminal" {
-  expect last_verdict(lossless, ["propose \u{1b}c standby charge 0 11"]).count("\u{fffd}c") == 2
+  // The reader rejects this id, but the library takes it.
+  id = "\u{1b}c"
+  proposal = Commitment { kind: :standby, direction: :charge, slot: 0, power: 11 }
+  order = Order.single(Request { line_number: 1, id, action: :propose(proposal) })
+  var book = Book.new(lossless)
+  expect verdict_text(order, book.propose(id, proposal), lossless).count("\u{fffd}c") == 2
 }
 
 test "any battery's verdict can be written" (battery: Battery, direction: Direction, power: Power) {

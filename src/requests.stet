@@ -22,19 +22,38 @@ pub type Order = single(Request) | deal(Deal)
 
 type Line = request(Str, Action) | deal(Str) | end
 
-pub table Problem | message: LogLine {
-  no_ending       | "this line's ending is missing (LF or CR LF), so it may have been cut short"
-  bad_ending      | "a line must end with LF or CR LF, and not with CR alone or another line break"
-  bad_form        | "expected `propose ID KIND DIRECTION SLOT MW` or `cancel ID`, or `deal NAME` or `end`, or `trim ID SLOT`"
-  bad_kind        | "the kind must be firm or standby"
-  bad_direction   | "the direction must be charge or discharge"
-  bad_slot        | "the slot must be a whole number from 0 to 2^63 - 1, or a block FIRST-LAST"
-  bad_block       | "a block must run forwards, and cover at most 40000 slots"
-  bad_power       | "the power must be from 0 to 1000000000 MW, with at most 6 decimal places"
-  nested_deal     | "a deal can't be opened inside another"
-  stray_end       | "there's no open deal to end"
-  unclosed_deal   | "this deal is never closed by `end`"
+pub type Problem =
+  | no_ending
+  | bad_ending(Char)
+  | bad_id(Char)
+  | bad_form
+  | bad_kind
+  | bad_direction
+  | bad_slot
+  | bad_block
+  | bad_power
+  | nested_deal
+  | stray_end
+  | unclosed_deal
+
+pub fn Problem.message(self) -> Text {
+  match self {
+    :no_ending => "this line's ending is missing (LF or CR LF), so it may have been cut short"
+    :bad_ending(c) => "a line must end with LF or CR LF, and not with CR alone or another line break ({code_point(c)})"
+    :bad_id(c) => "an id can't hold {code_point(c)}, or any control, space or invisible character"
+    :bad_form => "expected `propose ID KIND DIRECTION SLOT MW` or `cancel ID`, or `deal NAME` or `end`, or `trim ID SLOT`"
+    :bad_kind => "the kind must be firm or standby"
+    :bad_direction => "the direction must be charge or discharge"
+    :bad_slot => "the slot must be a whole number from 0 to 2^63 - 1, or a block FIRST-LAST"
+    :bad_block => "a block must run forwards, and cover at most 40000 slots"
+    :bad_power => "the power must be from 0 to 1000000000 MW, with at most 6 decimal places"
+    :nested_deal => "a deal can't be opened inside another"
+    :stray_end => "there's no open deal to end"
+    :unclosed_deal => "this deal is never closed by `end`"
+  }
 }
+
+fn code_point(c: Char) -> Text { "U+{Int(c).hex(4).upper_ascii()}" }
 
 pub data BadLine { line_number: Int, problem: Problem }
 
@@ -91,7 +110,11 @@ pub fn parse(text: Str) -> List<Order> fails BadLine {
     }
 
     // An editor may show this as several lines, and a comment on the first would hide the rest.
-    if has_inner_break(line) { fail BadLine { line_number, problem: :bad_ending } }
+    if inner_break(line) is some(c) {
+      // The break may be in an id, and even follow another hidden character there.
+      fail BadLine { line_number, problem: id_problem(line.words().list()) else :bad_ending(c) }
+    }
+
     if line.is_blank() or line.trim_start().starts_with("#") { continue }
     parsed = parse_line(line) catch problem { fail BadLine { line_number, problem } }
     match parsed {
@@ -121,10 +144,20 @@ pub fn parse(text: Str) -> List<Order> fails BadLine {
   orders
 }
 
-fn has_inner_break(line: Str) -> Bool {
+fn inner_break(line: Str) -> Char? {
   unicode.trim(line)
     .char_list()
-    .any(c => c is '\r' | '\u{b}' | '\u{c}' | '\u{85}' | '\u{2028}' | '\u{2029}')
+    .first_where(c => c is '\r' | '\u{b}' | '\u{c}' | '\u{85}' | '\u{2028}' | '\u{2029}')
+}
+
+// Names the first character that an id can't hold, if these words begin a request with one.
+fn id_problem(words: [Str]) -> Problem? {
+  ["propose" | "cancel" | "trim", id, ..] = words else return none
+  :bad_id(try id.char_list().first_where(is_hidden))
+}
+
+fn is_hidden(c: Char) -> Bool {
+  c is '\u{0}'..='\u{1f}' | '\u{7f}'..='\u{9f}' or c.is_space() or unicode.is_default_ignorable(c)
 }
 
 fn parse_line(line: Str) -> Line fails Problem {
@@ -140,7 +173,9 @@ fn parse_line(line: Str) -> Line fails Problem {
     not (is_request(line) or opens_deal(line) or ends_deal(line))
   }
 
-  match line.words().list() {
+  words = line.words().list()
+  if id_problem(words) is some(problem) { fail problem }
+  match words {
     ["deal", name] => :deal(name)
     ["end"] => :end
     ["cancel", id] => :request(id, :cancel)
@@ -219,7 +254,7 @@ spec fn is_request(line: Str) -> Bool {
 
 spec fn says(line: Str, id: Str, action: Action) -> Bool {
   words = line.words().list()
-  match action {
+  is_visible(id) and match action {
     :cancel => words.size == 2 and words[0] == "cancel" and words[1] == id
     :trim(kept) => words.size == 3
       and words[0] == "trim"

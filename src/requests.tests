@@ -3,6 +3,11 @@ fn action_in(line: Str) -> Action {
   request.action
 }
 
+fn bad_line_in(text: Str) -> BadLine {
+  _ = parse(text) catch e { return e }
+  panic("a bad file was read")
+}
+
 test "requests are read with their line numbers" {
   proposal = Commitment { kind: :standby, direction: :discharge, slot: 18, power: 2.5 }
   expect parse("# Monday\r\n\n  propose  a\tstandby discharge 18 2.5\r\ncancel a\n") == [
@@ -28,7 +33,7 @@ test "a comment can't swallow the requests in a file whose lines end with CR alo
 
   expect parse("# Monday\rpropose a firm charge 0 1\r\n") fails BadLine {
     line_number: 1,
-    problem: :bad_ending,
+    problem: :bad_ending('\r'),
   }
 
   expect parse("# Monday\r\r\ncancel a\r\r\n").size == 1
@@ -37,7 +42,7 @@ test "a comment can't swallow the requests in a file whose lines end with CR alo
 test "a comment can't swallow a request that follows a soft line break" {
   expect parse("# Sold by phone\u{2028}propose peak standby discharge 18 6\n") fails BadLine {
     line_number: 1,
-    problem: :bad_ending,
+    problem: :bad_ending('\u{2028}'),
   }
 }
 
@@ -52,7 +57,7 @@ test "a comment can hold any character but those that Unicode says end a line" {
     if is_gap or not character.is_space() {
       expect parse(text).is_empty()
     } else {
-      expect parse(text) fails BadLine { line_number: 1, problem: :bad_ending }
+      expect bad_line_in(text) == BadLine { line_number: 1, problem: :bad_ending(character) }
     }
   }
 }
@@ -157,4 +162,54 @@ test "a deal that's nested, stray or unclosed is named by its line" {
   }
 
   panic("a bad file was read")
+}
+
+// These are written out from Unicode's tables, and not asked of the library that the reader uses.
+fn is_ruled_out(code: Int) -> Bool {
+  control = code is 0..=0x1f | 0x7f..=0x9f
+  space =
+    code is 0x20 | 0xa0 | 0x1680 | 0x2000..=0x200a | 0x2028 | 0x2029 | 0x202f | 0x205f | 0x3000
+  ignorable = code is 0xad | 0x34f | 0x61c | 0x115f | 0x1160 | 0x17b4 | 0x17b5 | 0x180b..=0x180f
+    or code is 0x200b..=0x200f | 0x202a..=0x202e | 0x2060..=0x206f | 0x3164 | 0xfe00..=0xfe0f
+    or code is 0xfeff | 0xffa0 | 0xfff0..=0xfff8 | 0x1bca0..=0x1bca3 | 0x1d173..=0x1d17a
+    or code is 0xe0000..=0xe0fff
+  control or space or ignorable
+}
+
+test "an id can hold any character but a control, white space or a default ignorable" {
+  for code in 0..=0x10ffff {
+    character = Char.of(u32(code)) else continue
+    if character is ' ' | '\t' | '\n' | '\r' | '\u{c}' { continue }  // These end a word.
+
+    id = "a{character}b"
+    text = "cancel {id}\n"
+    if is_ruled_out(code) {
+      expect bad_line_in(text) == BadLine { line_number: 1, problem: :bad_id(character) }
+    } else {
+      expect parse(text) == [:single(Request { line_number: 1, id, action: :cancel })]
+    }
+  }
+}
+
+test "an id's first hidden character is named, in any request or step" {
+  (id, code) = each(
+    ("\u{feff}a", "U+FEFF"),
+    ("\u{3164}", "U+3164"),
+    ("a\u{85}", "U+0085"),
+    ("é\u{e0001}\u{0}", "U+E0001"),
+    ("a\u{2028}b\u{200b}", "U+2028"),
+    ("a\u{200b}\u{2028}b", "U+200B"),
+    ("a\u{c}b", "U+000C"),
+    ("a\rb\u{200b}", "U+000D"),
+    ("a\u{200b}\rb", "U+200B"),
+  )
+  request = each("propose {id} firm charge 0 1", "cancel {id}", "trim {id} 0")
+  bad = bad_line_in(each("cancel a\n{request}\n", "deal d\n{request}\nend\n"))
+  expect bad.line_number == 2 and bad.problem.message().contains(code)
+}
+
+test "a deal's name and a comment may hide characters" {
+  name = "a\u{200b}\u{a0}\u{1}"
+  expect parse("# cancel {name}\ndeal {name}\nend\n")
+    == [:deal(Deal { line_number: 2, name, steps: [], end_line_number: 3 })]
 }
