@@ -1,10 +1,7 @@
 # Notes
 
 ## Open questions about the spec
-- **Is it right that a trim can be refused?** The ticket says that any commitment can be trimmed,
-  and names no refusal. But other promises may rely on a firm commitment's slots, as a sale relies
-  on the charge before it. We assume that rules 1 and 2 come first, so a trim that would leave the
-  book unsafe is refused, as a cancellation is. A deal can trim it along with what relies on it.
+None.
 
 ## Rules that must always hold
 1. Whichever of my standby commitments are called, fully, partly or never, and for whatever amount
@@ -34,7 +31,8 @@
 - A book has no clock, and can't be told what was really called. Every standby stays uncertain in
   each slot that it still covers, and a slot that's trimmed off counts as if it had never been sold.
 - A year of quarter-hours is the size to serve. As one deal, it takes no longer than its requests
-  take singly.
+  take singly. Trimming ten standbys for that year, a slot at a time, takes about ten seconds at
+  most. A year of five-minute slots is past the size to serve.
 - A book that's far larger than a year isn't rejected. README.md says what it costs.
 - A refusal lists the worst calls, and not the fewest. So buyers are named even when the firm
   commitments alone break the limit.

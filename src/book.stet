@@ -4,7 +4,7 @@ must only panic explicitly
 
 part proofs/book
 
-import ./battery { Battery, Limit, more_power_never_stores_less, rank }
+import ./battery { Battery, Limit, Watts, more_power_never_stores_less, rank }
 import ./commitments { Call, Calls, Commitment, Direction, Slots }
 import ./envelope { Breach, Edge, Envelope, Slot, edge_toward, same_ranges_are_identical }
 import ./safety {
@@ -94,15 +94,21 @@ pub fn Book.cancel(edit self, id: Str) -> Verdict fails Mistake {
   proof sums_have_room(@envelope, SpecMap.of(@commitments))
   proof range_covers(@envelope, SpecMap.of(@commitments), id, commitment)
   remove(edit @envelope, commitment)
-  steps: [Step; 1] = [:cancel(id)]
   prove is_envelope_of(@envelope, wanted)
-  verdict = settle(@battery, edit @commitments, steps, @envelope)
-  if verdict is :refused(refusal) {
-    // Only a firm commitment can be needed by others.
-    prove commitment.kind == :firm by {
-      narrower_fits(@battery, old @envelope, @envelope, refusal.breach)
-    }
 
+  // A standby might never be called, so no other promise can need it, and there's nothing to check.
+  if commitment.kind == :standby {
+    proof narrower_fits(@battery, old @envelope, @envelope)
+    _ = @commitments.swap_remove(id)
+    proof order_is_ignored(@envelope, wanted, SpecMap.of(@commitments))
+    proof fitting_is_safe(@battery, SpecMap.of(@commitments), @envelope)
+    return :accepted
+  }
+
+  steps: [Step; 1] = [:cancel(id)]
+  verdict = settle(@battery, edit @commitments, steps, @envelope)
+  if verdict is :refused(_) {
+    proof sums_have_room(@envelope, wanted)
     add(edit @envelope, commitment)
     proof same_ranges_are_identical(@envelope, old @envelope)
   }
@@ -138,17 +144,22 @@ pub fn Book.trim(edit self, id: Str, kept: Slots) -> Verdict fails Mistake {
 
   proof sums_have_room(@envelope, held)
   proof range_covers(@envelope, held, id, commitment)
-  exchange(edit @envelope, commitment, trimmed)
+  remove_outside(edit @envelope, commitment, kept)
   proof exchanging_keeps_envelope(old @envelope, @envelope, held, id, commitment, trimmed)
+  proof narrower_fits(@battery, old @envelope, @envelope)
+
+  // As when it's canceled, no other promise can need the slots that a standby gives up.
+  if commitment.kind == :standby {
+    @commitments[id] = trimmed
+    proof fitting_is_safe(@battery, SpecMap.of(@commitments), @envelope)
+    return :accepted
+  }
+
   steps: [Step; 1] = [:trim(id, kept)]
   verdict = settle(@battery, edit @commitments, steps, @envelope)
-  if verdict is :refused(refusal) {
-    // Only the slots that a firm commitment gives up can be needed by others.
-    prove commitment.kind == :firm and trimmed != commitment by {
-      narrower_fits(@battery, old @envelope, @envelope, refusal.breach)
-    }
-
-    exchange(edit @envelope, trimmed, commitment)
+  if verdict is :refused(_) {
+    proof sums_have_room(@envelope, wanted)
+    add_outside(edit @envelope, commitment, kept)
     proof same_ranges_are_identical(@envelope, old @envelope)
   }
 
@@ -212,7 +223,7 @@ pub fn Book.deal(edit self, steps: [Step]) -> Verdict fails BadStep {
         trimmed = commitment.with_slots(kept)
         proof range_covers(trial, so_far, id, commitment)
         spec before = trial
-        exchange(edit trial, commitment, trimmed)
+        remove_outside(edit trial, commitment, kept)
         proof exchanging_keeps_envelope(before, trial, so_far, id, commitment, trimmed)
         named[id] = trimmed
       }
@@ -283,8 +294,7 @@ fn holder(
 }
 
 fn add(edit envelope: Envelope, commitment: Commitment) {
-  // This allows for an exchange, whose removal may already have used some of the room.
-  proved require is_within(envelope, 1 << 121)
+  proved require has_room(envelope)
 
   claim differs_by(envelope, old envelope, commitment)
 
@@ -301,13 +311,35 @@ fn remove(edit envelope: Envelope, commitment: Commitment) {
   envelope.shift(commitment.slot, commitment.last_slot(), -low, -high)
 }
 
-fn exchange(edit envelope: Envelope, outgoing: Commitment, incoming: Commitment) {
-  proved require has_room(envelope), is_as_wide_as(envelope, outgoing)
+// Removes a commitment from just the slots that a trim frees, so the kept ones cost nothing.
+fn remove_outside(edit envelope: Envelope, whole: Commitment, kept: Slots) {
+  proved require has_room(envelope), is_as_wide_as(envelope, whole), whole.covers(kept)
 
-  claim is_exchange(old envelope, envelope, outgoing, incoming)
+  claim is_exchange(old envelope, envelope, whole, whole.with_slots(kept))
 
-  remove(edit envelope, outgoing)
-  add(edit envelope, incoming)
+  (low, high) = whole.range()
+  shift_outside(edit envelope, whole, kept, -low, -high)
+}
+
+fn add_outside(edit envelope: Envelope, whole: Commitment, kept: Slots) {
+  proved require has_room(envelope), whole.covers(kept)
+
+  claim is_exchange(old envelope, envelope, whole.with_slots(kept), whole)
+
+  (low, high) = whole.range()
+  shift_outside(edit envelope, whole, kept, low, high)
+}
+
+fn shift_outside(edit envelope: Envelope, whole: Commitment, kept: Slots, low: Watts, high: Watts) {
+  proved require whole.covers(kept)
+  proved require every slot in whole.slot..=whole.last_slot() {
+    envelope.can_shift(slot, low, high)
+  }
+
+  if whole.slot < kept.slot { envelope.shift(whole.slot, kept.slot - 1, low, high) }
+  if kept.last_slot() < whole.last_slot() {
+    envelope.shift(kept.last_slot() + 1, whole.last_slot(), low, high)
+  }
 }
 
 // Returns the commitments that these steps would leave.

@@ -187,10 +187,10 @@ proof fn range_covers(
   claim is_as_wide_as(envelope, commitment)
 }
 
-spec fn has_room(envelope: Envelope) -> Bool { is_within(envelope, 1 << 120) }
-
-spec fn is_within(envelope: Envelope, most: Int) -> Bool {
-  every slot: Int { -most <= envelope.low(slot) <= envelope.high(slot) <= most }
+spec fn has_room(envelope: Envelope) -> Bool {
+  every slot: Int {
+    -(1 << 120) <= envelope.low(slot) <= envelope.high(slot) <= 1 << 120
+  }
 }
 
 // No book or deal can hold enough commitments to overflow a slot's sums.
@@ -327,13 +327,17 @@ proof fn narrower_stores_between(battery: Battery, outer: Envelope, inner: Envel
   }
 }
 
-proof fn narrower_fits(battery: Battery, outer: Envelope, inner: Envelope, breach: Breach) {
-  require outer.fits(battery, breach.slot)
+proof fn narrower_fits(battery: Battery, outer: Envelope, inner: Envelope) {
+  require every slot: Slot { outer.fits(battery, slot) }
 
-  claim if is_inside(inner, outer) { not inner.shows(battery, breach) }
+  claim if is_inside(inner, outer) {
+    every slot: Slot { inner.fits(battery, slot) }
+  }
 
   if is_inside(inner, outer) {
-    narrower_stores_between(battery, outer, inner, breach.slot + 1)
+    prove every slot: Slot { inner.fits(battery, slot) } by {
+      narrower_stores_between(battery, outer, inner, slot + 1)
+    }
   }
 }
 
