@@ -26,3 +26,13 @@ done
 { code=0; "$PROGRAM" battery.json long.txt || code=$?; echo "$code" > code; } | head -n 1 > first
 test "$(cat first)" = 'line 1: propose a: accepted'
 test "$(cat code)" = 141
+
+# The help is output too.
+for option in --help -h; do
+  for nowhere in '>&-' '> /dev/full'; do
+    code=0
+    eval '"$PROGRAM" "$option" 2> errors' "$nowhere" || code=$?
+    test "$code" = 3
+    grep -q '^envelope: the output is incomplete: ' errors
+  done
+done
