@@ -26,6 +26,10 @@ fn main() -> u8 {
   claim (result == 3) == (print_verdicts failed _)
   claim if result == 2 { print_verdicts never called }
 
+  // Success is only reported once the output is known to have been written, whatever it was.
+  claim if result <= 1 { io.with_stdout returned _ and io.with_stdout never failed }
+  claim Exit.quit never called
+
   options = cli.read<Options>("envelope") catch e { return cli.report(e) }
   battery_json = io.read(options.battery.path()) catch e { return bad_input("{e}") }
   battery = json.decode_strict<Battery>(battery_json) catch e { return bad_input("battery: {e}") }
