@@ -146,7 +146,7 @@ After the trim alone, line 6 would have been accepted, though it needs the 1 MWh
 | 0 | Every request and deal was accepted or refused |
 | 1 | A request or a step proposed an id that's in use, canceled or trimmed one that isn't, or trimmed a commitment to slots that it doesn't cover. The rest were decided |
 | 2 | The command line or a file is wrong, and nothing was decided |
-| 3 | The output couldn't be written |
+| 3 | The output couldn't be written, whether it was verdicts or `--help` |
 | 141 | The output's reader stopped early, as `head` does |
 
 ## The library
@@ -250,8 +250,8 @@ These are proved of the command:
   here against a list, for every character.
 - The loop that prints the verdicts asks the book for as many as it was given deals and single
   requests, unless its output fails. Only that count is proved.
-- The command exits with 3 just when writing the verdicts returns an error, and with 2 only before
-  it has decided anything.
+- The command exits with 3 just when writing the verdicts or the help returns an error, with 0 or 1
+  only once that write has succeeded, and with 2 only before it has decided anything.
 
 The proofs stop at the verdict that the book returns, and say nothing of the text that's printed.
 These are only tested:

@@ -22,15 +22,20 @@ data Options { battery: cli.File, requests: cli.File? }
 Options is cli.Cli { battery as "BATTERY", requests as "REQUESTS" }
 
 fn main() -> u8 {
-  // A script can tell from the exit code when verdicts were lost, or none was reached.
-  claim (result == 3) == (print_verdicts failed _)
+  // A script can tell from the exit code when output was lost, or no verdict was reached.
+  claim (result == 3) == (print_verdicts failed _ or print_help failed _)
   claim if result == 2 { print_verdicts never called }
 
   // Success is only reported once the output is known to have been written, whatever it was.
   claim if result <= 1 { io.with_stdout returned _ and io.with_stdout never failed }
   claim Exit.quit never called
 
-  options = cli.read<Options>("envelope") catch e { return cli.report(e) }
+  options = cli.read<Options>("envelope", prints_help: false) catch stop {
+    if stop.reason != :help { return cli.report(stop) }
+    print_help(stop.help) catch e { return lost_output(e) }
+    return 0
+  }
+
   battery_json = io.read(options.battery.path()) catch e { return bad_input("{e}") }
   battery = json.decode_strict<Battery>(battery_json) catch e { return bad_input("battery: {e}") }
   input = io.reader_or_stdin(options.requests?.path()).read_all() catch e {
@@ -47,11 +52,15 @@ fn main() -> u8 {
     return bad_input("line {e.line_number}: {e.problem.message()}")
   }
 
-  has_mistake = print_verdicts(battery, batch) catch e {
-    return io.report(3, "envelope: the output is incomplete: {e}")
-  }
-
+  has_mistake = print_verdicts(battery, batch) catch e { return lost_output(e) }
   if has_mistake { 1 } else { 0 }
+}
+
+// The cli library could print this, but wouldn't say if it was lost.
+fn print_help(lines: [LogLine]) {
+  claim fails == (io.with_stdout failed _)
+
+  io.with_stdout(print => for line in lines { print("{line}\n") })
 }
 
 // Returns true if any request was a mistake.
@@ -100,3 +109,7 @@ fn step_for(request: Request) -> Step {
 }
 
 fn bad_input(message: Str) -> u8 { io.report(2, "envelope: {system.unquoted_line(message)}") }
+
+fn lost_output(error: io.Error) -> u8 {
+  io.report(3, "envelope: the output is incomplete: {error}")
+}
