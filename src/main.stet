@@ -42,10 +42,7 @@ fn main() -> u8 {
     return bad_input("{e}")
   }
 
-  // A cut can split a character, so a last line with no ending is left for the reader to reject.
-  ended_size = input.find_last('\n').map(at => at + 1) else 0
-  if input[..ended_size].utf8() is none { return bad_input("the requests aren't UTF-8") }
-  text = input.utf8_lossy()
+  text = decode(input) else return bad_input("the requests aren't UTF-8")
 
   // Every line is read first, since skipping a garbled one could change the verdicts after it.
   batch = requests.parse(text) catch e {
@@ -54,6 +51,13 @@ fn main() -> u8 {
 
   has_mistake = print_verdicts(battery, batch) catch e { return lost_output(e) }
   if has_mistake { 1 } else { 0 }
+}
+
+// A cut can split a character, so a last line with no ending is left for the reader to reject.
+fn decode(take input: List<u8>) -> Text? {
+  if input.ends_with("\n") { return input.into_text() }
+  ended_size = input.find_last('\n').map(at => at + 1) else 0
+  if input[..ended_size].utf8() is none { none } else { input.utf8_lossy() }
 }
 
 // The cli library could print this, but wouldn't say if it was lost.

@@ -145,15 +145,30 @@ pub fn parse(text: Str) -> List<Order> fails BadLine {
 }
 
 fn inner_break(line: Str) -> Char? {
-  unicode.trim(line)
-    .char_list()
+  claim (result is not none) == is_split(unicode.trim(line))
+
+  inner = unicode.trim(line)
+
+  // Few lines have a byte that can begin a break, and counting those is quicker than decoding.
+  proof lead_bytes_are_found(inner.bytes)
+  if inner.bytes.count(byte => byte is 0xb..=0xd | 0xc2 | 0xe2) == 0 { return none }
+  inner.char_list()
     .first_where(c => c is '\r' | '\u{b}' | '\u{c}' | '\u{85}' | '\u{2028}' | '\u{2029}')
 }
 
 // Names the first character that an id can't hold, if these words begin a request with one.
 fn id_problem(words: [Str]) -> Problem? {
   ["propose" | "cancel" | "trim", id, ..] = words else return none
-  :bad_id(try id.char_list().first_where(is_hidden))
+  :bad_id(try first_hidden(id))
+}
+
+fn first_hidden(id: Str) -> Char? {
+  claim (result is none) == is_visible(id)
+
+  // Most ids are printable ASCII, which needs no decoding.
+  proof lead_bytes_are_found(id.bytes)
+  if id.bytes.count(byte => byte is not '!'..='~') == 0 { return none }
+  id.chars.first_where(is_hidden)
 }
 
 fn is_hidden(c: Char) -> Bool {
@@ -335,4 +350,24 @@ proof fn one_more_line(lines: [Str], index: Int) {
   claim depth(lines[..index + 1])
     == depth(lines[..index]) + Int(opens_deal(lines[index])) - Int(ends_deal(lines[index]))
   claim if are_paired(lines) { 0 <= depth(lines[..index + 1]) <= 1 }
+}
+
+// Returns the first byte of this code point in UTF-8.
+spec fn lead_byte(code: Int) -> Int {
+  if code < 0x80 { return code }
+  if code < 0x800 { return 0xc0 + code / 0x40 }
+  if code < 0x10000 { 0xe0 + code / 0x1000 } else { 0xf0 + code / 0x40000 }
+}
+
+proof fn lead_bytes_are_found(bytes: [u8]) {
+  decreases bytes.size
+
+  claim every code in utf8_chars(bytes) {
+    any byte in bytes { byte == lead_byte(code) }
+  }
+
+  if bytes.size > 0 and utf8_whole(bytes, 0) {
+    prove bytes[0] == lead_byte(utf8_point(bytes, 0))
+    lead_bytes_are_found(bytes[utf8_width(bytes[0])..])
+  }
 }
