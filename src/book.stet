@@ -336,10 +336,12 @@ fn shift_outside(edit envelope: Envelope, whole: Commitment, kept: Slots, low: W
     envelope.can_shift(slot, low, high)
   }
 
-  if whole.slot < kept.slot { envelope.shift(whole.slot, kept.slot - 1, low, high) }
+  // The later slots go first, so that they aren't moved just before they're removed.
   if kept.last_slot() < whole.last_slot() {
     envelope.shift(kept.last_slot() + 1, whole.last_slot(), low, high)
   }
+
+  if whole.slot < kept.slot { envelope.shift(whole.slot, kept.slot - 1, low, high) }
 }
 
 // Returns the commitments that these steps would leave.
