@@ -194,14 +194,19 @@ decimal places, and a number with more is rejected. MW, MWh and a slot's seconds
 keeps the arithmetic within 128 bits. The library gives a breach's size as an exact fraction. If
 that needs more than six places, the command rounds it away from the limit and says "about".
 
-Each request takes time in proportion to the slots in use, and a refusal also looks at every
+Most requests take time in proportion to the slots in use, and a refusal also looks at every
 commitment. A year of quarter-hours, with 52,000 requests, takes about five seconds. Four times
 as many slots, with 140,000 requests, take about a minute. Refusals can cost more, since each may
 list every earlier standby: a year with 17,000 refusals behind 18,000 small standbys printed 17 GB.
 
 A deal is judged once, so that year takes under a second as one deal, even backwards. A block costs
 time and memory for each of its slots. A deal of 35,000 blocks that each cover the year takes about
-ten seconds. Trimming the longest block down to one slot, a slot at a time, takes about 15.
+ten seconds.
+
+Trimming or canceling a standby alone needs no check, so it costs little more than the slots that it
+frees. Trimming ten year-long standbys by a slot each quarter-hour, in 350,400 requests, takes about
+a second. A deal or a firm commitment's trim is checked against every slot in use. Doing each
+quarter-hour's ten trims as a deal takes about 7 seconds, or 13 if each also records what ran.
 
 A book that's far larger than a year isn't rejected, but each slot in use takes at least 40 bytes.
 Proposing 300 of the longest blocks end to end takes about 15 seconds and 500 MB. A few thousand
@@ -262,8 +267,9 @@ These are only tested:
 - That another project can import the library and make each call.
 - The order of the printed calls, and the rounding of a printed amount.
 - That the reader's limits are the ones given above: 40,000 slots, 10⁹ MW and six decimal places.
-- That a book of ten of the longest blocks is accepted, and that a year as one deal is no slower
-  than it is singly.
+- That a book of ten of the longest blocks is accepted, that a year as one deal is no slower than it
+  is singly, and that a year of trimming ten standbys takes ten seconds at most.
+- That help which can't be written, to a full disk or a closed output, is noticed.
 - Reading the battery's file, the messages for bad input and the lines that they name, and the rest
   of the exit codes.
 
