@@ -108,7 +108,6 @@ pub fn Book.cancel(edit self, id: Str) -> Verdict fails Mistake {
   steps: [Step; 1] = [:cancel(id)]
   verdict = settle(@battery, edit @commitments, steps, @envelope)
   if verdict is :refused(_) {
-    proof sums_have_room(@envelope, wanted)
     add(edit @envelope, commitment)
     proof same_ranges_are_identical(@envelope, old @envelope)
   }

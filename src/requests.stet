@@ -366,8 +366,5 @@ proof fn lead_bytes_are_found(bytes: [u8]) {
     any byte in bytes { byte == lead_byte(code) }
   }
 
-  if bytes.size > 0 and utf8_whole(bytes, 0) {
-    prove bytes[0] == lead_byte(utf8_point(bytes, 0))
-    lead_bytes_are_found(bytes[utf8_width(bytes[0])..])
-  }
+  if bytes.size > 0 and utf8_whole(bytes, 0) { lead_bytes_are_found(bytes[utf8_width(bytes[0])..]) }
 }
