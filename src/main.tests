@@ -615,3 +615,141 @@ test "an id may be in any script, and a comment may hide characters" with scenar
     """
   expect_run(10, input, CommandResult { stdout })
 }
+
+test "a trim that's refused alone is accepted in a deal that trims the standby too" with scenarios {
+  input = """
+    propose night firm charge 0-4 2
+    propose peak standby discharge 18-19 6
+    trim night 0-2
+    deal both
+      trim night 0-2
+      trim peak 18
+    end
+    cancel peak
+    trim night 1
+
+    """
+  stdout = """
+    line 1: propose night: accepted
+    line 2: propose peak: accepted
+    line 3: trim night: refused: slot 19 would end with 0.4 MWh, below the limit of 2 MWh
+      if peak is called to discharge 6 MW in slots 18-19
+    line 4: deal both: accepted
+    line 8: cancel peak: accepted
+    line 9: trim night: accepted
+
+    """
+  expect_run(10, input, CommandResult { stdout })
+}
+
+test "a limit can be met exactly, and one watt more is refused" with scenarios {
+  input = """
+    propose thirds standby discharge 0-2 1
+    propose watt firm discharge 3 0.000001
+    propose fill firm charge 4 8.888889
+    propose fill firm charge 4 8.888888
+
+    """
+  stdout = """
+    line 1: propose thirds: accepted
+    line 2: propose watt: refused: slot 3 would end with about 1.999996 MWh, below the limit of 2 MWh
+      if thirds is called to discharge 1 MW in slots 0-2
+    line 3: propose fill: refused: slot 4 would end with about 20.000001 MWh, above the limit of 20 MWh
+      with no standby called
+    line 4: propose fill: accepted
+
+    """
+  battery = battery_json.replace(`"start_mwh": 10`, `"start_mwh": 12`).replace("0.8", "0.3")
+  with_tool(() => {
+    write_file("battery", battery)
+    expect run_command("battery", input: input) == CommandResult { stdout }
+  })
+}
+
+test "opposite commitments net off, and one for no power only takes up its id" with scenarios {
+  input = """
+    propose idle standby discharge 0 0
+    propose idle firm charge 1 1
+    propose in firm charge 0 10
+    propose out firm discharge 0 16.4
+    cancel in
+    propose more firm discharge 1 0.08
+
+    """
+  stdout = """
+    line 1: propose idle: accepted
+    line 2: propose idle: error: a commitment already has that id
+    line 3: propose in: accepted
+    line 4: propose out: accepted
+    line 5: cancel in: refused: slot 0 would discharge at 16.4 MW, above the limit of 10 MW
+      with no standby called
+    line 6: propose more: refused: slot 1 would end with 1.9 MWh, below the limit of 2 MWh
+      with no standby called
+
+    """
+  expect_run(10, input, CommandResult { exit_code: 1, stdout })
+}
+
+test "a refusal lists its calls in order, and names the first of two limits" with scenarios {
+  input = """
+    propose a standby charge 10 4
+    propose d standby charge 2 1
+    propose b standby charge 2 2
+    propose c standby charge 2 5
+    deal both
+      propose down standby charge 1 12
+      propose up standby discharge 1 12
+    end
+
+    """
+  stdout = """
+    line 1: propose a: accepted
+    line 2: propose d: accepted
+    line 3: propose b: accepted
+    line 4: propose c: refused: slot 10 would end with 20.8 MWh, above the limit of 20 MWh
+      if b is called to charge 2 MW in slot 2
+      if c is called to charge 5 MW in slot 2
+      if d is called to charge 1 MW in slot 2
+      if a is called to charge 4 MW in slot 10
+    line 5: deal both: refused: slot 1 would charge at 12 MW, above the limit of 10 MW
+      if down is called to charge 12 MW in slot 1
+
+    """
+  expect_run(10, input, CommandResult { stdout })
+}
+
+test "a byte order mark and indents are passed over, and ids are compared exactly" with scenarios {
+  input = """
+    \u{feff}propose PO#7 firm charge 0 1
+      # cancel PO#7
+    cancel po#7
+    deal a\u{1b}b
+    \tcancel PO#7
+    end
+
+    """
+  stdout = """
+    line 1: propose PO#7: accepted
+    line 3: cancel po#7: error: no commitment has that id
+    line 4: deal a\u{fffd}b: accepted
+
+    """
+  expect_run(10, input, CommandResult { exit_code: 1, stdout })
+}
+
+test "nothing is decided if a soft line break hides a request" with scenarios {
+  input = "propose a firm charge 0 1\n# Sold by phone\u{2028}propose peak standby discharge 18 6\n"
+  message = "a line must end with LF or CR LF, and not with CR alone or another line break (U+2028)"
+  expect_run(10, input, rejected("line 2: {message}"))
+}
+
+test "nothing is decided if a power is finer than a watt" with scenarios {
+  input = "propose a firm charge 0 1\npropose b firm charge 1 0.0000001\n"
+  message = "the power must be from 0 to 1000000000 MW, with at most 6 decimal places"
+  expect_run(10, input, rejected("line 2: {message}"))
+}
+
+test "nothing is decided for an overfull battery, even if a request would drain it" with scenarios {
+  message = "battery: start_mwh must be from min_mwh to max_mwh"
+  expect_run(21, "propose a firm discharge 0 1\n", rejected(message))
+}
