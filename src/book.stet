@@ -61,14 +61,14 @@ pub fn Book.propose(edit self, id: Str, proposal: Commitment) -> Verdict fails M
   if @commitments.has(id) { fail :id_in_use }
 
   // Undoing a refused change is much quicker than trying each one on a copy of the envelope.
-  proof sums_have_room(@envelope, SpecMap.of(@commitments))
-  add(edit @envelope, proposal)
+  proof held_can_be_given_up(@envelope, SpecMap.of(@commitments), id)
+  exchange(edit @envelope, none, proposal)
   steps: [Step; 1] = [:propose(id, proposal)]
   prove is_envelope_of(@envelope, wanted)
   verdict = settle(@battery, edit @commitments, steps, @envelope)
   if verdict is :refused(_) {
-    proof sums_have_room(@envelope, wanted)
-    remove(edit @envelope, proposal)
+    proof held_can_be_given_up(@envelope, wanted, id)
+    exchange(edit @envelope, proposal, none)
     proof same_ranges_are_identical(@envelope, old @envelope)
   }
 
@@ -91,10 +91,9 @@ pub fn Book.cancel(edit self, id: Str) -> Verdict fails Mistake {
 
   commitment = @commitments.get(id) else fail :unknown_id
 
-  proof sums_have_room(@envelope, SpecMap.of(@commitments))
-  proof range_covers(@envelope, SpecMap.of(@commitments), id, commitment)
-  remove(edit @envelope, commitment)
-  prove is_envelope_of(@envelope, wanted)
+  proof held_can_be_given_up(@envelope, SpecMap.of(@commitments), id)
+  exchange(edit @envelope, commitment, none)
+  proof exchanging_keeps_envelope(old @envelope, @envelope, SpecMap.of(@commitments), id, none)
 
   // A standby might never be called, so no other promise can need it, and there's nothing to check.
   if commitment.kind == :standby {
@@ -108,7 +107,8 @@ pub fn Book.cancel(edit self, id: Str) -> Verdict fails Mistake {
   steps: [Step; 1] = [:cancel(id)]
   verdict = settle(@battery, edit @commitments, steps, @envelope)
   if verdict is :refused(_) {
-    add(edit @envelope, commitment)
+    proof held_can_be_given_up(@envelope, wanted, id)
+    exchange(edit @envelope, none, commitment)
     proof same_ranges_are_identical(@envelope, old @envelope)
   }
 
@@ -141,10 +141,9 @@ pub fn Book.trim(edit self, id: Str, kept: Slots) -> Verdict fails Mistake {
   if not commitment.covers(kept) { fail :not_covered }
   trimmed = commitment.with_slots(kept)
 
-  proof sums_have_room(@envelope, held)
-  proof range_covers(@envelope, held, id, commitment)
-  remove_outside(edit @envelope, commitment, kept)
-  proof exchanging_keeps_envelope(old @envelope, @envelope, held, id, commitment, trimmed)
+  proof held_can_be_given_up(@envelope, held, id)
+  exchange(edit @envelope, commitment, trimmed)
+  proof exchanging_keeps_envelope(old @envelope, @envelope, held, id, trimmed)
   proof narrower_fits(@battery, old @envelope, @envelope)
 
   // As when it's canceled, no other promise can need the slots that a standby gives up.
@@ -157,8 +156,8 @@ pub fn Book.trim(edit self, id: Str, kept: Slots) -> Verdict fails Mistake {
   steps: [Step; 1] = [:trim(id, kept)]
   verdict = settle(@battery, edit @commitments, steps, @envelope)
   if verdict is :refused(_) {
-    proof sums_have_room(@envelope, wanted)
-    add_outside(edit @envelope, commitment, kept)
+    proof held_can_be_given_up(@envelope, wanted, id)
+    exchange(edit @envelope, trimmed, commitment)
     proof same_ranges_are_identical(@envelope, old @envelope)
   }
 
@@ -194,7 +193,6 @@ pub fn Book.deal(edit self, steps: [Step]) -> Verdict fails BadStep {
 
     spec so_far = after(held, steps[..index])
     proof one_more_step(held, steps, index)
-    proof sums_have_room(trial, so_far)
     match step {
       :propose(id, proposal) => {
         if holder(id, named, @commitments) is not none {
@@ -202,17 +200,18 @@ pub fn Book.deal(edit self, steps: [Step]) -> Verdict fails BadStep {
         }
 
         spec before = trial
-        add(edit trial, proposal)
-        proof adding_keeps_envelope(before, trial, so_far, id, proposal)
+        proof held_can_be_given_up(trial, so_far, id)
+        exchange(edit trial, none, proposal)
+        proof exchanging_keeps_envelope(before, trial, so_far, id, proposal)
         named[id] = proposal
       }
       :cancel(id) => {
         commitment = holder(id, named, @commitments)
           else fail BadStep { index, mistake: :unknown_id }
-        proof range_covers(trial, so_far, id, commitment)
+        proof held_can_be_given_up(trial, so_far, id)
         spec before = trial
-        remove(edit trial, commitment)
-        proof removing_keeps_envelope(before, trial, so_far, id, commitment)
+        exchange(edit trial, commitment, none)
+        proof exchanging_keeps_envelope(before, trial, so_far, id, none)
         named[id] = none
       }
       :trim(id, kept) => {
@@ -220,10 +219,10 @@ pub fn Book.deal(edit self, steps: [Step]) -> Verdict fails BadStep {
           else fail BadStep { index, mistake: :unknown_id }
         if not commitment.covers(kept) { fail BadStep { index, mistake: :not_covered } }
         trimmed = commitment.with_slots(kept)
-        proof range_covers(trial, so_far, id, commitment)
+        proof held_can_be_given_up(trial, so_far, id)
         spec before = trial
-        remove_outside(edit trial, commitment, kept)
-        proof exchanging_keeps_envelope(before, trial, so_far, id, commitment, trimmed)
+        exchange(edit trial, commitment, trimmed)
+        proof exchanging_keeps_envelope(before, trial, so_far, id, trimmed)
         named[id] = trimmed
       }
     }
@@ -292,48 +291,44 @@ fn holder(
   if named.get(id) is some(latest) { latest } else { commitments.get(id) }
 }
 
-fn add(edit envelope: Envelope, commitment: Commitment) {
-  proved require has_room(envelope)
+// Takes one commitment out of the envelope and puts another in, where either may be missing. The
+// slots that both cover are left alone, so a trim costs only those that it frees.
+fn exchange(edit envelope: Envelope, outgoing: Commitment?, incoming: Commitment?) {
+  proved require can_give_up(envelope, outgoing), differ_only_at_ends(outgoing, incoming)
 
-  claim differs_by(envelope, old envelope, commitment)
+  claim is_exchange(old envelope, envelope, outgoing, incoming)
 
-  (low, high) = commitment.range()
-  envelope.shift(commitment.slot, commitment.last_slot(), low, high)
-}
-
-fn remove(edit envelope: Envelope, commitment: Commitment) {
-  proved require has_room(envelope), is_as_wide_as(envelope, commitment)
-
-  claim differs_by(old envelope, envelope, commitment)
-
-  (low, high) = commitment.range()
-  envelope.shift(commitment.slot, commitment.last_slot(), -low, -high)
-}
-
-// Removes a commitment from just the slots that a trim frees, so the kept ones cost nothing.
-fn remove_outside(edit envelope: Envelope, whole: Commitment, kept: Slots) {
-  proved require has_room(envelope), is_as_wide_as(envelope, whole), whole.covers(kept)
-
-  claim is_exchange(old envelope, envelope, whole, whole.with_slots(kept))
-
-  (low, high) = whole.range()
-  shift_outside(edit envelope, whole, kept, -low, -high)
-}
-
-fn add_outside(edit envelope: Envelope, whole: Commitment, kept: Slots) {
-  proved require has_room(envelope), whole.covers(kept)
-
-  claim is_exchange(old envelope, envelope, whole.with_slots(kept), whole)
-
-  (low, high) = whole.range()
-  shift_outside(edit envelope, whole, kept, low, high)
-}
-
-fn shift_outside(edit envelope: Envelope, whole: Commitment, kept: Slots, low: Watts, high: Watts) {
-  proved require whole.covers(kept)
-  proved require every slot in whole.slot..=whole.last_slot() {
-    envelope.can_shift(slot, low, high)
+  if outgoing is some(commitment) {
+    (low, high) = commitment.range()
+    shift_outside(edit envelope, commitment, incoming, -low, -high)
   }
+
+  if incoming is some(commitment) {
+    (low, high) = commitment.range()
+    shift_outside(edit envelope, commitment, outgoing, low, high)
+  }
+}
+
+// Shifts each slot of the whole commitment that the other one doesn't cover.
+fn shift_outside(
+  edit envelope: Envelope,
+  whole: Commitment,
+  other: Commitment?,
+  low: Watts,
+  high: Watts,
+) {
+  proved require differ_only_at_ends(whole, other)
+  proved require every slot: Int {
+    if is_in(whole, slot) and not is_in(other, slot) { envelope.can_shift(slot, low, high) }
+  }
+
+  claim every slot: Int {
+    is_shifted = is_in(whole, slot) and not is_in(other, slot)
+    envelope.low(slot) == (old envelope).low(slot) + (if is_shifted { low } else { 0 })
+      and envelope.high(slot) == (old envelope).high(slot) + (if is_shifted { high } else { 0 })
+  }
+
+  kept = other else return envelope.shift(whole.slot, whole.last_slot(), low, high)
 
   // The later slots go first, so that they aren't moved just before they're removed.
   if kept.last_slot() < whole.last_slot() {

@@ -97,52 +97,38 @@ proof fn nothing_breaks_sooner(
   }
 }
 
-// Returns true if the first envelope is the second with this commitment added.
-spec fn differs_by(more: Envelope, less: Envelope, commitment: Commitment) -> Bool {
-  every slot: Int {
-    more.low(slot) == less.low(slot) + share(commitment, :bottom, slot)
-      and more.high(slot) == less.high(slot) + share(commitment, :top, slot)
-  }
+spec fn is_in(commitment: Commitment?, slot: Int) -> Bool {
+  commitment is some(held) and held.slot <= slot < held.slot + held.slot_count
 }
 
-proof fn adding_keeps_envelope(
-  before: Envelope,
-  now: Envelope,
-  held: Commitments,
-  id: Text,
-  commitment: Commitment,
-) {
-  require is_envelope_of(before, held), not held.has(id), differs_by(now, before, commitment)
-
-  claim is_envelope_of(now, held.with_entry(id, commitment))
+// Returns true if one is missing, or if they're the same but for where they begin and end.
+spec fn differ_only_at_ends(first: Commitment?, second: Commitment?) -> Bool {
+  (some(a), some(b)) = (first, second) else return true
+  (a.kind, a.direction, a.power) == (b.kind, b.direction, b.power)
+    and (is_in(a, b.slot) or is_in(b, a.slot))
 }
 
-proof fn removing_keeps_envelope(
-  before: Envelope,
-  now: Envelope,
-  held: Commitments,
-  id: Text,
-  commitment: Commitment,
-) {
-  require is_envelope_of(before, held),
-    held.get(id) == commitment,
-    differs_by(before, now, commitment)
-
-  claim is_envelope_of(now, held.without(id))
+spec fn share_if_any(commitment: Commitment?, edge: Edge, slot: Int) -> Int {
+  if commitment is some(held) { share(held, edge, slot) } else { 0 }
 }
 
 spec fn is_exchange(
   before: Envelope,
   now: Envelope,
-  outgoing: Commitment,
-  incoming: Commitment,
+  outgoing: Commitment?,
+  incoming: Commitment?,
 ) -> Bool {
   every slot: Int {
-    now.low(slot)
-        == before.low(slot) - share(outgoing, :bottom, slot) + share(incoming, :bottom, slot)
-      and now.high(slot)
-        == before.high(slot) - share(outgoing, :top, slot) + share(incoming, :top, slot)
+    now.low(slot) - before.low(slot)
+        == share_if_any(incoming, :bottom, slot) - share_if_any(outgoing, :bottom, slot)
+      and now.high(slot) - before.high(slot)
+        == share_if_any(incoming, :top, slot) - share_if_any(outgoing, :top, slot)
   }
+}
+
+// Returns the commitments with this one under the id, or with none there.
+spec fn with_held(held: Commitments, id: Text, commitment: Commitment?) -> Commitments {
+  if commitment is some(incoming) { held.with_entry(id, incoming) } else { held.without(id) }
 }
 
 proof fn exchanging_keeps_envelope(
@@ -150,14 +136,42 @@ proof fn exchanging_keeps_envelope(
   now: Envelope,
   held: Commitments,
   id: Text,
-  outgoing: Commitment,
-  incoming: Commitment,
+  incoming: Commitment?,
 ) {
-  require is_envelope_of(before, held),
-    held.get(id) == outgoing,
-    is_exchange(before, now, outgoing, incoming)
+  require is_envelope_of(before, held), is_exchange(before, now, held.get(id), incoming)
 
-  claim is_envelope_of(now, held.with_entry(id, incoming))
+  claim is_envelope_of(now, with_held(held, id, incoming))
+
+  prove every slot: Int {
+    now.low(slot) == total(with_held(held, id, incoming), :bottom, slot)
+  } by {
+    total_after_exchange(held, id, incoming, :bottom, slot)
+  }
+
+  prove every slot: Int {
+    now.high(slot) == total(with_held(held, id, incoming), :top, slot)
+  } by {
+    total_after_exchange(held, id, incoming, :top, slot)
+  }
+}
+
+proof fn total_after_exchange(
+  held: Commitments,
+  id: Text,
+  incoming: Commitment?,
+  edge: Edge,
+  slot: Int,
+) {
+  claim total(with_held(held, id, incoming), edge, slot) - total(held, edge, slot)
+    == share_if_any(incoming, edge, slot) - share_if_any(held.get(id), edge, slot)
+
+  if incoming is some(commitment) {
+    prove total(held.with_entry(id, commitment), edge, slot) - total(held, edge, slot)
+      == share(commitment, edge, slot) - share_if_any(held.get(id), edge, slot)
+  } else {
+    prove total(held, edge, slot) - total(held.without(id), edge, slot)
+      == share_if_any(held.get(id), edge, slot)
+  }
 }
 
 proof fn order_is_ignored(envelope: Envelope, held: Commitments, reordered: Commitments) {
@@ -168,23 +182,21 @@ proof fn order_is_ignored(envelope: Envelope, held: Commitments, reordered: Comm
   prove is_permutation(held.entry_list(), reordered.entry_list())
 }
 
-spec fn is_as_wide_as(envelope: Envelope, commitment: Commitment) -> Bool {
-  every slot: Int {
-    share(commitment, :top, slot) - share(commitment, :bottom, slot)
+// Returns true if no slot's range would overflow, or turn inside out, without this commitment.
+spec fn can_give_up(envelope: Envelope, commitment: Commitment?) -> Bool {
+  has_room(envelope) and every slot: Int {
+    share_if_any(commitment, :top, slot) - share_if_any(commitment, :bottom, slot)
       <= envelope.high(slot) - envelope.low(slot)
   }
 }
 
 // A slot's range is at least as wide as that of any one commitment in it.
-proof fn range_covers(
-  envelope: Envelope,
-  commitments: Commitments,
-  id: Text,
-  commitment: Commitment,
-) {
-  require is_envelope_of(envelope, commitments), commitments.get(id) == commitment
+proof fn held_can_be_given_up(envelope: Envelope, commitments: Commitments, id: Text) {
+  require is_envelope_of(envelope, commitments), commitments.size() <= 1 << 60
 
-  claim is_as_wide_as(envelope, commitment)
+  claim can_give_up(envelope, commitments.get(id))
+
+  sums_have_room(envelope, commitments)
 }
 
 spec fn has_room(envelope: Envelope) -> Bool {
