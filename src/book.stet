@@ -2,7 +2,7 @@
 
 must only panic explicitly
 
-part proofs/book
+part changes, proofs/book
 
 import ./battery { Battery, Limit, Watts, more_power_never_stores_less, rank }
 import ./commitments { Call, Calls, Commitment, Direction, Slots }
@@ -32,7 +32,7 @@ pub data Refusal { breach: Breach, calls: Calls }
 // A mistake isn't a refusal, since it says nothing about what's safe.
 pub type Mistake = id_in_use | unknown_id | not_covered
 
-// One of a deal's steps, each with an id.
+// What can be asked of a book about one id, alone or as part of a deal.
 pub type Step = propose(Text, Commitment) | cancel(Text) | trim(Text, Slots)
 
 // A deal's first step that's a mistake. Steps are counted from 0.
@@ -58,21 +58,7 @@ pub fn Book.propose(edit self, id: Str, proposal: Commitment) -> Verdict fails M
   claim if (old @commitments).has(id) { fails :id_in_use } else { succeeds }
   claim if succeeds { @is_outcome(old self, wanted, result) } else { identical(self, old self) }
 
-  if @commitments.has(id) { fail :id_in_use }
-
-  // Undoing a refused change is much quicker than trying each one on a copy of the envelope.
-  proof held_can_be_given_up(@envelope, SpecMap.of(@commitments), id)
-  exchange(edit @envelope, none, proposal)
-  steps: [Step; 1] = [:propose(id, proposal)]
-  prove is_envelope_of(@envelope, wanted)
-  verdict = settle(@battery, edit @commitments, steps, @envelope)
-  if verdict is :refused(_) {
-    proof held_can_be_given_up(@envelope, wanted, id)
-    exchange(edit @envelope, proposal, none)
-    proof same_ranges_are_identical(@envelope, old @envelope)
-  }
-
-  verdict
+  @decide(proposing(id, @commitments.get(id), proposal))
 }
 
 // Removes the commitment, unless some pattern of calls could then break a limit.
@@ -89,30 +75,7 @@ pub fn Book.cancel(edit self, id: Str) -> Verdict fails Mistake {
     succeeds and result is :accepted
   }
 
-  commitment = @commitments.get(id) else fail :unknown_id
-
-  proof held_can_be_given_up(@envelope, SpecMap.of(@commitments), id)
-  exchange(edit @envelope, commitment, none)
-  proof exchanging_keeps_envelope(old @envelope, @envelope, SpecMap.of(@commitments), id, none)
-
-  // A standby might never be called, so no other promise can need it, and there's nothing to check.
-  if commitment.kind == :standby {
-    proof narrower_fits(@battery, old @envelope, @envelope)
-    _ = @commitments.swap_remove(id)
-    proof order_is_ignored(@envelope, wanted, SpecMap.of(@commitments))
-    proof fitting_is_safe(@battery, SpecMap.of(@commitments), @envelope)
-    return :accepted
-  }
-
-  steps: [Step; 1] = [:cancel(id)]
-  verdict = settle(@battery, edit @commitments, steps, @envelope)
-  if verdict is :refused(_) {
-    proof held_can_be_given_up(@envelope, wanted, id)
-    exchange(edit @envelope, none, commitment)
-    proof same_ranges_are_identical(@envelope, old @envelope)
-  }
-
-  verdict
+  @decide(canceling(id, @commitments.get(id)))
 }
 
 // Keeps just these slots of the commitment, unless some pattern of calls could then break a limit.
@@ -137,31 +100,7 @@ pub fn Book.trim(edit self, id: Str, kept: Slots) -> Verdict fails Mistake {
     if whole.kind == :standby or whole.slot_count == kept.slot_count { result is :accepted }
   }
 
-  commitment = @commitments.get(id) else fail :unknown_id
-  if not commitment.covers(kept) { fail :not_covered }
-  trimmed = commitment.with_slots(kept)
-
-  proof held_can_be_given_up(@envelope, held, id)
-  exchange(edit @envelope, commitment, trimmed)
-  proof exchanging_keeps_envelope(old @envelope, @envelope, held, id, trimmed)
-  proof narrower_fits(@battery, old @envelope, @envelope)
-
-  // As when it's canceled, no other promise can need the slots that a standby gives up.
-  if commitment.kind == :standby {
-    @commitments[id] = trimmed
-    proof fitting_is_safe(@battery, SpecMap.of(@commitments), @envelope)
-    return :accepted
-  }
-
-  steps: [Step; 1] = [:trim(id, kept)]
-  verdict = settle(@battery, edit @commitments, steps, @envelope)
-  if verdict is :refused(_) {
-    proof held_can_be_given_up(@envelope, wanted, id)
-    exchange(edit @envelope, trimmed, commitment)
-    proof same_ranges_are_identical(@envelope, old @envelope)
-  }
-
-  verdict
+  @decide(trimming(id, @commitments.get(id), kept))
 }
 
 // Takes all of the steps, unless some pattern of calls could then break a limit. Only the book that
@@ -181,69 +120,87 @@ pub fn Book.deal(edit self, steps: [Step]) -> Verdict fails BadStep {
 
   // This has what each id that the deal has named holds so far. Copying the book's commitments
   // would make a small deal on a large book slow.
-  var named = Map<Str, Commitment?>(), trial = @envelope
+  var named = Map<Str, Commitment?>()
+  var changes = List<Change>(), trial = @envelope
+  changes.reserve(steps.size)
   for index, step in steps {
     invariant has_no_mistake(held, steps[..index])
 
-    // The trial and the named ids describe the book that the steps so far would leave.
+    // The changes, the trial and the named ids describe the book that the steps so far would leave.
+    invariant identical(with_changes(held, changes), after(held, steps[..index]))
     invariant is_envelope_of(trial, after(held, steps[..index]))
     invariant every id: Text {
-      holder(id, named, @commitments) == after(held, steps[..index]).get(id)
+      index == steps.size or holder(id, named, @commitments) == after(held, steps[..index]).get(id)
     }
 
     spec so_far = after(held, steps[..index])
+    spec before = trial
     proof one_more_step(held, steps, index)
-    match step {
-      :propose(id, proposal) => {
-        if holder(id, named, @commitments) is not none {
-          fail BadStep { index, mistake: :id_in_use }
-        }
+    proof held_can_be_given_up(trial, so_far, step.id())
+    outgoing = holder(step.id(), named, @commitments)
+    change = step.change(outgoing) catch mistake { fail BadStep { index, mistake } }
+    exchange(edit trial, change.outgoing, change.incoming)
+    proof exchanging_keeps_envelope(before, trial, so_far, change.id, change.incoming)
+    changes.push(change)
 
-        spec before = trial
-        proof held_can_be_given_up(trial, so_far, id)
-        exchange(edit trial, none, proposal)
-        proof exchanging_keeps_envelope(before, trial, so_far, id, proposal)
-        named[id] = proposal
-      }
-      :cancel(id) => {
-        commitment = holder(id, named, @commitments)
-          else fail BadStep { index, mistake: :unknown_id }
-        proof held_can_be_given_up(trial, so_far, id)
-        spec before = trial
-        exchange(edit trial, commitment, none)
-        proof exchanging_keeps_envelope(before, trial, so_far, id, none)
-        named[id] = none
-      }
-      :trim(id, kept) => {
-        commitment = holder(id, named, @commitments)
-          else fail BadStep { index, mistake: :unknown_id }
-        if not commitment.covers(kept) { fail BadStep { index, mistake: :not_covered } }
-        trimmed = commitment.with_slots(kept)
-        proof held_can_be_given_up(trial, so_far, id)
-        spec before = trial
-        exchange(edit trial, commitment, trimmed)
-        proof exchanging_keeps_envelope(before, trial, so_far, id, trimmed)
-        named[id] = trimmed
-      }
-    }
+    // Only a later step can ask what this one left.
+    if index < steps.size - 1 { named[change.id] = change.incoming }
   }
 
-  verdict = settle(@battery, edit @commitments, steps, trial)
+  verdict = settle(@battery, edit @commitments, changes, trial)
   if verdict is :accepted { @envelope = trial }
   verdict
 }
 
-// Takes the steps if the battery can follow the trial, which is the envelope that they would leave.
+// Makes one change, unless some pattern of calls could then break a limit.
+inline fn Book.decide(edit self, change: Change) -> Verdict {
+  spec held = SpecMap.of(old @commitments)
+  spec wanted = with_held(held, change.id, change.incoming)
+
+  proved require is_change_of(SpecMap.of(@commitments), change)
+
+  claim terminates
+  claim never panics
+  claim @is_outcome(old self, wanted, result)
+  claim if change.outgoing is some(whole) and (whole.kind == :standby or change.incoming == whole) {
+    result is :accepted
+  }
+
+  // Undoing a refused change is much quicker than trying each one on a copy of the envelope.
+  proof held_can_be_given_up(@envelope, held, change.id)
+  exchange(edit @envelope, change.outgoing, change.incoming)
+  proof exchanging_keeps_envelope(old @envelope, @envelope, held, change.id, change.incoming)
+  proof narrower_fits(@battery, old @envelope, @envelope)
+
+  // A standby might never be called, so no other promise can need the slots that it gives up.
+  if change.outgoing?.kind == :standby {
+    record(edit @commitments, change)
+    proof order_is_ignored(@envelope, wanted, SpecMap.of(@commitments))
+    proof fitting_is_safe(@battery, SpecMap.of(@commitments), @envelope)
+    return :accepted
+  }
+
+  verdict = settle(@battery, edit @commitments, [change], @envelope)
+  if verdict is :refused(_) {
+    proof held_can_be_given_up(@envelope, wanted, change.id)
+    exchange(edit @envelope, change.incoming, change.outgoing)
+    proof same_ranges_are_identical(@envelope, old @envelope)
+  }
+
+  verdict
+}
+
+// Makes the changes if the battery can follow the trial, which is the envelope that they would
+// leave. They're made one by one, since a caller can see the order of a book's commitments.
 fn settle(
   battery: Battery,
   edit commitments: Map<Text, Commitment>,
-  steps: [Step],
+  changes: [Change],
   trial: Envelope,
 ) -> Verdict {
-  spec wanted = after(SpecMap.of(old commitments), steps)
+  spec wanted = with_changes(SpecMap.of(old commitments), changes)
 
-  proved require has_no_mistake(SpecMap.of(commitments), steps)
-  proved require is_envelope_of(trial, after(SpecMap.of(commitments), steps))
+  proved require is_envelope_of(trial, with_changes(SpecMap.of(commitments), changes))
 
   claim terminates
   claim never panics
@@ -261,21 +218,16 @@ fn settle(
   }
 
   if trial.first_breach(battery) is some(breach) {
-    calls = calls_toward(breach, commitments, steps)
+    calls = calls_toward(breach, commitments, changes)
     proof worst_calls_are_evidence(battery, wanted, trial, calls, breach)
     proof nothing_breaks_sooner(battery, wanted, trial, breach)
     return :refused(Refusal { breach, calls })
   }
 
-  for index, step in steps {
-    invariant SpecMap.of(commitments) == after(SpecMap.of(old commitments), steps[..index])
+  for index, change in changes {
+    invariant SpecMap.of(commitments) == with_changes(SpecMap.of(old commitments), changes[..index])
 
-    proof one_more_step(SpecMap.of(old commitments), steps, index)
-    match step {
-      :propose(id, proposal) => commitments[id] = proposal
-      :cancel(id) => _ = commitments.swap_remove(id)
-      :trim(id, kept) => commitments[id] = commitments[id].with_slots(kept)
-    }
+    record(edit commitments, change)
   }
 
   proof order_is_ignored(trial, wanted, SpecMap.of(commitments))
@@ -289,53 +241,6 @@ fn holder(
   commitments: Map<Text, Commitment>,
 ) -> Commitment? {
   if named.get(id) is some(latest) { latest } else { commitments.get(id) }
-}
-
-// Takes one commitment out of the envelope and puts another in, where either may be missing. The
-// slots that both cover are left alone, so a trim costs only those that it frees.
-fn exchange(edit envelope: Envelope, outgoing: Commitment?, incoming: Commitment?) {
-  proved require can_give_up(envelope, outgoing), differ_only_at_ends(outgoing, incoming)
-
-  claim is_exchange(old envelope, envelope, outgoing, incoming)
-
-  if outgoing is some(commitment) {
-    (low, high) = commitment.range()
-    shift_outside(edit envelope, commitment, incoming, -low, -high)
-  }
-
-  if incoming is some(commitment) {
-    (low, high) = commitment.range()
-    shift_outside(edit envelope, commitment, outgoing, low, high)
-  }
-}
-
-// Shifts each slot of the whole commitment that the other one doesn't cover.
-fn shift_outside(
-  edit envelope: Envelope,
-  whole: Commitment,
-  other: Commitment?,
-  low: Watts,
-  high: Watts,
-) {
-  proved require differ_only_at_ends(whole, other)
-  proved require every slot: Int {
-    if is_in(whole, slot) and not is_in(other, slot) { envelope.can_shift(slot, low, high) }
-  }
-
-  claim every slot: Int {
-    is_shifted = is_in(whole, slot) and not is_in(other, slot)
-    envelope.low(slot) == (old envelope).low(slot) + (if is_shifted { low } else { 0 })
-      and envelope.high(slot) == (old envelope).high(slot) + (if is_shifted { high } else { 0 })
-  }
-
-  kept = other else return envelope.shift(whole.slot, whole.last_slot(), low, high)
-
-  // The later slots go first, so that they aren't moved just before they're removed.
-  if kept.last_slot() < whole.last_slot() {
-    envelope.shift(kept.last_slot() + 1, whole.last_slot(), low, high)
-  }
-
-  if whole.slot < kept.slot { envelope.shift(whole.slot, kept.slot - 1, low, high) }
 }
 
 // Returns the commitments that these steps would leave.
@@ -368,6 +273,21 @@ spec fn mistake_in(held: Commitments, step: Step) -> Mistake? {
       if is_covered { none } else { :not_covered }
     }
   }
+}
+
+// Returns true if the change starts from what its id holds, and at most takes slots away from that.
+spec fn is_change_of(held: Commitments, change: Change) -> Bool {
+  Change { id, outgoing, incoming } = change
+  outgoing == held.get(id)
+    and differ_only_at_ends(outgoing, incoming)
+    and (outgoing is none or every slot: Int {
+      if is_in(incoming, slot) { is_in(outgoing, slot) }
+    })
+}
+
+spec fn with_changes(held: Commitments, changes: [Change]) -> Commitments {
+  last = changes.last() else return held
+  with_held(with_changes(held, changes[..changes.size - 1]), last.id, last.incoming)
 }
 
 spec fn has_no_mistake(held: Commitments, steps: [Step]) -> Bool {
@@ -422,25 +342,26 @@ spec fn is_justified(refusal: Refusal, battery: Battery, wanted: Commitments) ->
     and are_relevant(refusal.calls, refusal.breach)
 }
 
-// Calls in full every standby that can make the breach worse, of those that the steps would leave.
-fn calls_toward(breach: Breach, commitments: Map<Text, Commitment>, steps: [Step]) -> Calls {
-  proved require has_no_mistake(SpecMap.of(commitments), steps)
-
-  claim are_worst_calls(result, after(SpecMap.of(commitments), steps), breach)
+// Calls in full every standby that the changes would leave and that can make the breach worse.
+fn calls_toward(breach: Breach, commitments: Map<Text, Commitment>, changes: [Change]) -> Calls {
+  claim are_worst_calls(result, with_changes(SpecMap.of(commitments), changes), breach)
 
   var calls = Calls()
   for id, commitment in commitments {
     if worst_call(commitment, breach) is some(call) { calls[id] = call }
   }
 
-  for index, step in steps {
-    invariant are_worst_calls(calls, after(SpecMap.of(commitments), steps[..index]), breach)
+  for index, change in changes {
+    invariant are_worst_calls(
+      calls,
+      with_changes(SpecMap.of(commitments), changes[..index]),
+      breach,
+    )
 
-    match step {
-      :propose(id, proposal) if worst_call(proposal, breach) is some(call) => calls[id] = call
-      :trim(id, kept) if calls.get(id)?.within(kept.slot, kept.last_slot()) is some(call) =>
-        calls[id] = call
-      :propose(id, _) | :cancel(id) | :trim(id, _) => _ = calls.swap_remove(id)
+    if change.incoming is some(commitment) and worst_call(commitment, breach) is some(call) {
+      calls[change.id] = call
+    } else {
+      _ = calls.swap_remove(change.id)
     }
   }
 

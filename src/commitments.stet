@@ -59,7 +59,7 @@ internal fn Call.within(self, earliest: Slot, latest: Slot) -> Call? {
 
 // Returns the least and the most that this commitment can add to the net power in each of its
 // slots.
-internal fn Commitment.range(self) -> (Watts, Watts) {
+internal inline fn Commitment.range(self) -> (Watts, Watts) {
   watts = @power.units
   match (@kind, @direction) {
     (:firm, :charge) => (watts, watts)
