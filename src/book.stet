@@ -103,6 +103,23 @@ pub fn Book.trim(edit self, id: Str, kept: Slots) -> Verdict fails Mistake {
   @decide(trimming(id, @commitments.get(id), kept))
 }
 
+// Proposes, cancels or trims, whichever the step asks for.
+internal fn Book.take_step(edit self, step: Step) -> Verdict fails Mistake {
+  spec held = SpecMap.of(old @commitments)
+
+  claim terminates
+  claim never panics
+  claim fails == (mistake_in(held, step) is not none)
+  claim if fails Mistake(mistake) { mistake_in(held, step) == mistake }
+  claim if succeeds {
+    @is_outcome(old self, after_step(held, step), result)
+  } else {
+    identical(self, old self)
+  }
+
+  @decide(step.change(@commitments.get(step.id())))
+}
+
 // Takes all of the steps, unless some pattern of calls could then break a limit. Only the book that
 // the last step would leave is judged, but each step acts on what the earlier ones left.
 pub fn Book.deal(edit self, steps: [Step]) -> Verdict fails BadStep {

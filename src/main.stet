@@ -7,9 +7,9 @@ import io
 import json
 import system
 import ./battery { Battery }
-import ./book { Book, Step }
+import ./book { Book }
 import ./report
-import ./requests { Order, Request }
+import ./requests { Order }
 
 // Accepts or refuses a grid battery's commitments. BATTERY is a JSON file of its limits. Each line
 // of REQUESTS, or of standard input, is `propose ID firm|standby charge|discharge SLOT MW`,
@@ -73,24 +73,19 @@ fn print_verdicts(battery: Battery, batch: [Order]) -> Bool {
 
   // No request or deal is passed over.
   claim if succeeds {
-    Book.propose.calls.size + Book.cancel.calls.size + Book.trim.calls.size + Book.deal.calls.size
-      == batch.size
+    Book.take_step.calls.size + Book.deal.calls.size == batch.size
   }
 
   var book = Book.new(battery), has_mistake = false
   io.with_stdout(
     print => for order in batch {
       verdict = match order {
-        :single(request) => match request.action {
-          :propose(proposal) => book.propose(request.id, proposal)
-          :cancel => book.cancel(request.id)
-          :trim(kept) => book.trim(request.id, kept)
-        } catch mistake {
+        :single(request) => book.take_step(request.step) catch mistake {
           has_mistake = true
           print(report.mistake_text(order, mistake))
           continue
         }
-        :deal(deal) => book.deal(deal.steps.map(step_for)) catch bad_step {
+        :deal(deal) => book.deal(deal.steps) catch bad_step {
           has_mistake = true
           print(report.bad_step_text(deal, bad_step))
           continue
@@ -102,14 +97,6 @@ fn print_verdicts(battery: Battery, batch: [Order]) -> Bool {
   )
 
   has_mistake
-}
-
-fn step_for(request: Request) -> Step {
-  match request.action {
-    :propose(proposal) => :propose(request.id, proposal)
-    :cancel => :cancel(request.id)
-    :trim(kept) => :trim(request.id, kept)
-  }
 }
 
 fn bad_input(message: Str) -> u8 { io.report(2, "envelope: {system.unquoted_line(message)}") }

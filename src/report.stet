@@ -22,10 +22,10 @@ pub fn mistake_text(order: Order, mistake: Mistake) -> Text {
 }
 
 pub fn bad_step_text(deal: Deal, bad_step: BadStep) -> Text {
-  proved require 0 <= bad_step.index < deal.steps.size
+  proved require 0 <= bad_step.index < deal.step_line_numbers.size
 
-  step = deal.steps[bad_step.index]
-  "{heading(:deal(deal))}: error: line {step.line_number}: {reason_text(bad_step.mistake)}\n"
+  line_number = deal.step_line_numbers[bad_step.index]
+  "{heading(:deal(deal))}: error: line {line_number}: {reason_text(bad_step.mistake)}\n"
 }
 
 fn reason_text(mistake: Mistake) -> Str {
@@ -38,9 +38,9 @@ fn reason_text(mistake: Mistake) -> Str {
 
 fn heading(order: Order) -> Text {
   (line_number, verb, name): (Int, Str, Str) = match order {
-    :single(Request { line_number, id, action: :propose(_) }) => (line_number, "propose", id)
-    :single(Request { line_number, id, action: :cancel }) => (line_number, "cancel", id)
-    :single(Request { line_number, id, action: :trim(_) }) => (line_number, "trim", id)
+    :single(Request { line_number, step: :propose(id, _) }) => (line_number, "propose", id)
+    :single(Request { line_number, step: :cancel(id) }) => (line_number, "cancel", id)
+    :single(Request { line_number, step: :trim(id, _) }) => (line_number, "trim", id)
     :deal(Deal { line_number, name, .. }) => (line_number, "deal", name)
   }
 

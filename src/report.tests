@@ -8,9 +8,8 @@ import ./samples { lossless }
 fn last_verdict(battery: Battery, lines: [Str]) -> Text {
   var book = Book.new(battery), text = ""
   for order in requests.parse(lines.join("\n") + "\n") {
-    :single(Request { id, action: :propose(proposal), .. }) =
-      order else panic("these tests only propose")
-    text = verdict_text(order, book.propose(id, proposal), battery)
+    :single(request) = order else panic("these tests have no deals")
+    text = verdict_text(order, book.take_step(request.step), battery)
   }
 
   text
@@ -111,7 +110,7 @@ test "an id can't send codes to the terminal" {
   // The reader rejects this id, but the library takes it.
   id = "\u{1b}c"
   proposal = Commitment { kind: :standby, direction: :charge, slot: 0, power: 11 }
-  order = Order.single(Request { line_number: 1, id, action: :propose(proposal) })
+  order = Order.single(Request { line_number: 1, step: :propose(id, proposal) })
   var book = Book.new(lossless)
   expect verdict_text(order, book.propose(id, proposal), lossless).count("\u{fffd}c") == 2
 }

@@ -10,17 +10,25 @@ must only panic explicitly
 
 import unicode
 import ./battery { Megawatts, Power }
+import ./book { Step }
 import ./commitments { Commitment, Direction, Kind, SlotCount, Slots }
 import ./envelope { Slot }
 
-pub type Action = propose(Commitment) | cancel | trim(Slots)
-pub data Request { line_number: Int, id: Str, action: Action }
-pub data Deal { line_number: Int, name: Str, steps: List<Request>, end_line_number: Int }
+pub data Request { line_number: Int, step: Step }
+
+// The steps have a list to themselves, so that the book can be given it as it is.
+pub data Deal {
+  line_number: Int,
+  name: Str,
+  steps: List<Step>,
+  step_line_numbers: List<Int>,
+  end_line_number: Int,
+} where step_line_numbers.size == steps.size
 
 // What gets one verdict.
 pub type Order = single(Request) | deal(Deal)
 
-type Line = request(Str, Action) | deal(Str) | end
+type Line = request(Step) | deal(Str) | end
 
 pub type Problem =
   | no_ending
@@ -82,14 +90,15 @@ pub fn parse(text: Str) -> List<Order> fails BadLine {
   // A file is rejected just when it's cut, a line is wrong, or its deals and ends don't pair up.
   claim fails == (is_cut(text) or (any line in lines { is_wrong(line) }) or not are_paired(lines))
 
-  var orders = List<Order>(), steps = List<Request>()
+  var orders = List<Order>(), steps = List<Step>(), step_line_numbers = List<Int>()
   var opening: (Int, Str)? = none  // The open deal's line number and name.
   text_lines = text.lines()
   for index, line in text_lines {
-    invariant orders.flat_map(order => line_indexes(order)) + open_indexes(opening, steps)
+    invariant orders.flat_map(order => line_indexes(order))
+        + open_indexes(opening, step_line_numbers)
       == range_list(0, index).filter(at => not may_be_skipped(lines[at]))
     invariant every order in orders { is_order_in(lines, order) }
-    invariant every step in steps { is_request_in(lines, step) }
+    invariant are_steps_in(lines, step_line_numbers, steps)
     invariant if opening is some((opened_at, name)) {
       is_opening_in(lines, opened_at, name)
     } else {
@@ -117,10 +126,11 @@ pub fn parse(text: Str) -> List<Order> fails BadLine {
 
     if line.is_blank() or line.trim_start().starts_with("#") { continue }
     parsed = parse_line(line) catch problem { fail BadLine { line_number, problem } }
-    match parsed {
-      :request(id, action) => {
-        request = Request { line_number, id, action }
-        if opening is none { orders.push(:single(request)) } else { steps.push(request) }
+    match take parsed {
+      :request(step) if opening is none => orders.push(:single(Request { line_number, step }))
+      :request(step) => {
+        steps.push(step)
+        step_line_numbers.push(line_number)
       }
       :deal(name) => {
         if opening is not none { fail BadLine { line_number, problem: :nested_deal } }
@@ -132,6 +142,7 @@ pub fn parse(text: Str) -> List<Order> fails BadLine {
           line_number: opened_at,
           name,
           steps: steps.take(),
+          step_line_numbers: step_line_numbers.take(),
           end_line_number: line_number,
         }
 
@@ -180,7 +191,7 @@ fn parse_line(line: Str) -> Line fails Problem {
 
   claim if succeeds {
     match result {
-      :request(id, action) => says(line, id, action)
+      :request(step) => says(line, step)
       :deal(name) => opens_deal(line) and line.words().list()[1] == name
       :end => ends_deal(line)
     }
@@ -193,14 +204,14 @@ fn parse_line(line: Str) -> Line fails Problem {
   match words {
     ["deal", name] => :deal(name)
     ["end"] => :end
-    ["cancel", id] => :request(id, :cancel)
-    ["trim", id, slots] => :request(id, :trim(parse_slots(slots)))
+    ["cancel", id] => :request(:cancel(id))
+    ["trim", id, slots] => :request(:trim(id, parse_slots(slots)))
     ["propose", id, kind_word, direction_word, slots, power_word] => {
       kind = Kind.from_name(kind_word) else fail :bad_kind
       direction = Direction.from_name(direction_word) else fail :bad_direction
       Slots { slot, slot_count } = parse_slots(slots)
       power = parse_power(power_word) else fail :bad_power
-      :request(id, :propose(Commitment { kind, direction, slot, slot_count, power }))
+      :request(:propose(id, Commitment { kind, direction, slot, slot_count, power }))
     }
     else => fail :bad_form
   }
@@ -245,8 +256,8 @@ spec fn is_split(line: Str) -> Bool {
 
 spec fn has_visible_ids(order: Order) -> Bool {
   match order {
-    :single(request) => is_visible(request.id)
-    :deal(deal) => deal.steps.all(step => is_visible(step.id))
+    :single(request) => is_visible(request.step.id())
+    :deal(deal) => deal.steps.all(step => is_visible(step.id()))
   }
 }
 
@@ -264,18 +275,18 @@ spec fn is_white_space(code: Int) -> Bool {
 }
 
 spec fn is_request(line: Str) -> Bool {
-  any id: Text, action: Action { says(line, id, action) }
+  any step: Step { says(line, step) }
 }
 
-spec fn says(line: Str, id: Str, action: Action) -> Bool {
+spec fn says(line: Str, step: Step) -> Bool {
   words = line.words().list()
-  is_visible(id) and match action {
-    :cancel => words.size == 2 and words[0] == "cancel" and words[1] == id
-    :trim(kept) => words.size == 3
+  is_visible(step.id()) and match step {
+    :cancel(id) => words.size == 2 and words[0] == "cancel" and words[1] == id
+    :trim(id, kept) => words.size == 3
       and words[0] == "trim"
       and words[1] == id
       and says_slots(words[2], kept.slot, kept.slot + kept.slot_count - 1)
-    :propose(proposal) => words.size == 6
+    :propose(id, proposal) => words.size == 6
       and words[0] == "propose"
       and words[1] == id
       and words[2] == proposal.kind.name
@@ -315,13 +326,18 @@ spec fn line_indexes(order: Order) -> [Int] {
   match order {
     :single(request) => [request.line_number - 1]
     :deal(deal) => [deal.line_number - 1]
-      + deal.steps.map(step => step.line_number - 1)
+      + deal.step_line_numbers.map(line_number => line_number - 1)
       + [deal.end_line_number - 1]
   }
 }
 
-spec fn is_request_in(lines: [Str], request: Request) -> Bool {
-  lines.get(request.line_number - 1) is some(line) and says(line, request.id, request.action)
+spec fn is_step_in(lines: [Str], line_number: Int, step: Step) -> Bool {
+  lines.get(line_number - 1) is some(line) and says(line, step)
+}
+
+spec fn are_steps_in(lines: [Str], line_numbers: [Int], steps: [Step]) -> Bool {
+  line_numbers.size == steps.size
+    and every at in 0..steps.size { is_step_in(lines, line_numbers[at], steps[at]) }
 }
 
 spec fn is_opening_in(lines: [Str], line_number: Int, name: Str) -> Bool {
@@ -330,18 +346,18 @@ spec fn is_opening_in(lines: [Str], line_number: Int, name: Str) -> Bool {
 
 spec fn is_order_in(lines: [Str], order: Order) -> Bool {
   match order {
-    :single(request) => is_request_in(lines, request)
+    :single(request) => is_step_in(lines, request.line_number, request.step)
     :deal(deal) => is_opening_in(lines, deal.line_number, deal.name)
-      and deal.steps.all(step => is_request_in(lines, step))
+      and are_steps_in(lines, deal.step_line_numbers, deal.steps)
       and lines.get(deal.end_line_number - 1) is some(last)
       and ends_deal(last)
   }
 }
 
 // Returns the lines that have been read of the open deal, if there is one.
-spec fn open_indexes(opening: (Int, Str)?, steps: [Request]) -> [Int] {
+spec fn open_indexes(opening: (Int, Str)?, step_line_numbers: [Int]) -> [Int] {
   (line_number, _) = opening else return []
-  [line_number - 1] + steps.map(step => step.line_number - 1)
+  [line_number - 1] + step_line_numbers.map(number => number - 1)
 }
 
 proof fn one_more_line(lines: [Str], index: Int) {

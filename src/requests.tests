@@ -1,6 +1,6 @@
-fn action_in(line: Str) -> Action {
+fn step_in(line: Str) -> Step {
   [:single(request)] = parse("{line}\n") else panic("that isn't one request")
-  request.action
+  request.step
 }
 
 fn bad_line_in(text: Str) -> BadLine {
@@ -11,17 +11,17 @@ fn bad_line_in(text: Str) -> BadLine {
 test "requests are read with their line numbers" {
   proposal = Commitment { kind: :standby, direction: :discharge, slot: 18, power: 2.5 }
   expect parse("# Monday\r\n\n  propose  a\tstandby discharge 18 2.5\r\ncancel a\n") == [
-    :single(Request { line_number: 3, id: "a", action: :propose(proposal) }),
-    :single(Request { line_number: 4, id: "a", action: :cancel }),
+    :single(Request { line_number: 3, step: :propose("a", proposal) }),
+    :single(Request { line_number: 4, step: :cancel("a") }),
   ]
 }
 
 test "a # only begins a comment at the start of a line" {
   proposal = Commitment { kind: :firm, direction: :discharge, slot: 0, power: 1 }
   expect parse("propose PO#7 firm discharge 0 1\n \t#cancel PO#7\ncancel #7\ncancel PO#\n") == [
-    :single(Request { line_number: 1, id: "PO#7", action: :propose(proposal) }),
-    :single(Request { line_number: 3, id: "#7", action: :cancel }),
-    :single(Request { line_number: 4, id: "PO#", action: :cancel }),
+    :single(Request { line_number: 1, step: :propose("PO#7", proposal) }),
+    :single(Request { line_number: 3, step: :cancel("#7") }),
+    :single(Request { line_number: 4, step: :cancel("PO#") }),
   ]
 }
 
@@ -116,8 +116,9 @@ test "a bad line is named, and no number is rounded to fit" {
 test "any commitment reads back" (proposal: Commitment) {
   Commitment { kind, direction, slot, power, .. } = proposal
   start = "propose a {kind.name} {direction.name}"
-  expect action_in("{start} {slot}-{proposal.last_slot()} {power}") == :propose(proposal)
-  expect action_in("{start} {slot} {power}") == :propose(Commitment { ..proposal, slot_count: 1 })
+  expect step_in("{start} {slot}-{proposal.last_slot()} {power}") == :propose("a", proposal)
+  expect step_in("{start} {slot} {power}")
+    == :propose("a", Commitment { ..proposal, slot_count: 1 })
 }
 
 test "a block includes both of its ends" {
@@ -129,21 +130,30 @@ test "a block includes both of its ends" {
     ("-0", 0, 1),
     ("+5", 5, 1),
   )
-  expect action_in("propose a firm charge {slots} 1")
-    == :propose(Commitment { kind: :firm, direction: :charge, slot, slot_count, power: 1 })
-  expect action_in("trim a {slots}") == :trim(Slots { slot, slot_count })
+  expect step_in("propose a firm charge {slots} 1")
+    == :propose("a", Commitment { kind: :firm, direction: :charge, slot, slot_count, power: 1 })
+  expect step_in("trim a {slots}") == :trim("a", Slots { slot, slot_count })
 }
 
 test "a deal holds the requests up to its end" {
   text = "cancel a\ndeal end\n  cancel deal\n\n# end\ncancel c\n end \r\ndeal end\nend\n"
-  steps: List<Request> = [
-    Request { line_number: 3, id: "deal", action: :cancel },
-    Request { line_number: 6, id: "c", action: :cancel },
-  ]
+  steps: List<Step> = [:cancel("deal"), :cancel("c")]
   expect parse(text) == [
-    :single(Request { line_number: 1, id: "a", action: :cancel }),
-    :deal(Deal { line_number: 2, name: "end", steps, end_line_number: 7 }),
-    :deal(Deal { line_number: 8, name: "end", steps: [], end_line_number: 9 }),
+    :single(Request { line_number: 1, step: :cancel("a") }),
+    :deal(Deal {
+      line_number: 2,
+      name: "end",
+      steps,
+      step_line_numbers: [3, 6],
+      end_line_number: 7,
+    }),
+    :deal(Deal {
+      line_number: 8,
+      name: "end",
+      steps: [],
+      step_line_numbers: [],
+      end_line_number: 9,
+    }),
   ]
 }
 
@@ -186,7 +196,7 @@ test "an id can hold any character but a control, white space or a default ignor
     if is_ruled_out(code) {
       expect bad_line_in(text) == BadLine { line_number: 1, problem: :bad_id(character) }
     } else {
-      expect parse(text) == [:single(Request { line_number: 1, id, action: :cancel })]
+      expect parse(text) == [:single(Request { line_number: 1, step: :cancel(id) })]
     }
   }
 }
@@ -211,5 +221,5 @@ test "an id's first hidden character is named, in any request or step" {
 test "a deal's name and a comment may hide characters" {
   name = "a\u{200b}\u{a0}\u{1}"
   expect parse("# cancel {name}\ndeal {name}\nend\n")
-    == [:deal(Deal { line_number: 2, name, steps: [], end_line_number: 3 })]
+    == [:deal(Deal { line_number: 2, name, steps: [], step_line_numbers: [], end_line_number: 3 })]
 }
