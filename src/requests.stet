@@ -20,15 +20,16 @@ pub data Request { line_number: Int, step: Step }
 pub data Deal {
   line_number: Int,
   name: Str,
-  steps: List<Step>,
-  step_line_numbers: List<Int>,
-  end_line_number: Int,
+  steps: List<Step> = [],
+  step_line_numbers: List<Int> = [],
+  end_line_number: Int = 0,  // This is set when its end is read.
 } where step_line_numbers.size == steps.size
 
 // What gets one verdict.
 pub type Order = single(Request) | deal(Deal)
 
-type Line = request(Step) | deal(Str) | end
+// What one line says.
+type Line = nothing | request(Step) | deal(Str) | end
 
 pub type Problem =
   | no_ending
@@ -90,22 +91,10 @@ pub fn parse(text: Str) -> List<Order> fails BadLine {
   // A file is rejected just when it's cut, a line is wrong, or its deals and ends don't pair up.
   claim fails == (is_cut(text) or (any line in lines { is_wrong(line) }) or not are_paired(lines))
 
-  var orders = List<Order>(), steps = List<Step>(), step_line_numbers = List<Int>()
-  var opening: (Int, Str)? = none  // The open deal's line number and name.
+  var batch = Batch {}
   text_lines = text.lines()
   for index, line in text_lines {
-    invariant orders.flat_map(order => line_indexes(order))
-        + open_indexes(opening, step_line_numbers)
-      == range_list(0, index).filter(at => not may_be_skipped(lines[at]))
-    invariant every order in orders { is_order_in(lines, order) }
-    invariant are_steps_in(lines, step_line_numbers, steps)
-    invariant if opening is some((opened_at, name)) {
-      is_opening_in(lines, opened_at, name)
-    } else {
-      steps.is_empty()
-    }
-
-    invariant depth(lines[..index]) == if opening is none { 0 } else { 1 }
+    invariant batch.is_reading_of(lines, index)
     invariant every count in 0..=index { 0 <= depth(lines[..count]) <= 1 }
     invariant every earlier in lines[..index] { not is_wrong(earlier) }
     invariant if is_cut(text) { index < lines.size }
@@ -118,89 +107,72 @@ pub fn parse(text: Str) -> List<Order> fails BadLine {
       fail BadLine { line_number, problem: :no_ending }
     }
 
-    // An editor may show this as several lines, and a comment on the first would hide the rest.
-    if inner_break(line) is some(c) {
-      // The break may be in an id, and even follow another hidden character there.
-      fail BadLine { line_number, problem: id_problem(line.words().list()) else :bad_ending(c) }
-    }
-
-    if line.is_blank() or line.trim_start().starts_with("#") { continue }
-    parsed = parse_line(line) catch problem { fail BadLine { line_number, problem } }
-    match take parsed {
-      :request(step) if opening is none => orders.push(:single(Request { line_number, step }))
-      :request(step) => {
-        steps.push(step)
-        step_line_numbers.push(line_number)
-      }
-      :deal(name) => {
-        if opening is not none { fail BadLine { line_number, problem: :nested_deal } }
-        opening = (line_number, name)
-      }
-      :end => {
-        (opened_at, name) = opening.take() else fail BadLine { line_number, problem: :stray_end }
-        deal = Deal {
-          line_number: opened_at,
-          name,
-          steps: steps.take(),
-          step_line_numbers: step_line_numbers.take(),
-          end_line_number: line_number,
-        }
-
-        orders.push(:deal(deal))
-      }
-    }
+    batch.add(line_number, parse_line(line)) catch problem { fail BadLine { line_number, problem } }
   }
 
-  if opening is some((line_number, _)) { fail BadLine { line_number, problem: :unclosed_deal } }
-  orders
+  if batch.open_deal is some(Deal { line_number, .. }) {
+    fail BadLine { line_number, problem: :unclosed_deal }
+  }
+
+  batch.orders
 }
 
-fn inner_break(line: Str) -> Char? {
-  claim (result is not none) == is_split(unicode.trim(line))
+// The orders that have been read so far, and the deal whose end hasn't been.
+type Batch { orders: List<Order> = [], open_deal: Deal? = none }
 
-  inner = unicode.trim(line)
-
-  // Few lines have a byte that can begin a break, and counting those is quicker than decoding.
-  proof lead_bytes_are_found(inner.bytes)
-  if inner.bytes.count(byte => byte is 0xb..=0xd | 0xc2 | 0xe2) == 0 { return none }
-  inner.char_list()
-    .first_where(c => c is '\r' | '\u{b}' | '\u{c}' | '\u{85}' | '\u{2028}' | '\u{2029}')
+// Takes the next line, pairing each deal with its end and giving it the requests in between.
+fn Batch.add(edit self, line_number: Int, take line: Line) fails Problem {
+  match take line {
+    :nothing => {}
+    :request(step) => if edit @open_deal is some(deal) {
+      deal.add(line_number, step)
+    } else {
+      @orders.push(:single(Request { line_number, step }))
+    }
+    :deal(name) => {
+      if @open_deal is not none { fail :nested_deal }
+      @open_deal = Deal { line_number, name }
+    }
+    :end => {
+      var deal = @open_deal.take() else fail :stray_end
+      deal.end_line_number = line_number
+      @orders.push(:deal(deal))
+    }
+  }
 }
 
-// Names the first character that an id can't hold, if these words begin a request with one.
-fn id_problem(words: [Str]) -> Problem? {
-  ["propose" | "cancel" | "trim", id, ..] = words else return none
-  :bad_id(try first_hidden(id))
-}
-
-fn first_hidden(id: Str) -> Char? {
-  claim (result is none) == is_visible(id)
-
-  // Most ids are printable ASCII, which needs no decoding.
-  proof lead_bytes_are_found(id.bytes)
-  if id.bytes.count(byte => byte is not '!'..='~') == 0 { return none }
-  id.chars.first_where(is_hidden)
-}
-
-fn is_hidden(c: Char) -> Bool {
-  c is '\u{0}'..='\u{1f}' | '\u{7f}'..='\u{9f}' or c.is_space() or unicode.is_default_ignorable(c)
+fn Deal.add(edit self, line_number: Int, take step: Step) {
+  @steps.push(step)
+  @step_line_numbers.push(line_number)
 }
 
 fn parse_line(line: Str) -> Line fails Problem {
-  proved require not may_be_skipped(line)
-
+  claim fails == is_wrong(line)
+  claim if succeeds { (result is :nothing) == may_be_skipped(line) }
   claim if succeeds {
     match result {
+      :nothing => true
       :request(step) => says(line, step)
       :deal(name) => opens_deal(line) and line.words().list()[1] == name
       :end => ends_deal(line)
     }
-  } else {
-    not (is_request(line) or opens_deal(line) or ends_deal(line))
   }
 
-  words = line.words().list()
-  if id_problem(words) is some(problem) { fail problem }
+  is_skipped = line.is_blank() or line.trim_start().starts_with("#")
+  words: List<Str> = if is_skipped { [] } else { line.words().list() }
+
+  // A bad character in an id is named ahead of the line's other faults.
+  if words is ["propose" | "cancel" | "trim", id, ..] and first_hidden(id) is some(c) {
+    fail :bad_id(c)
+  }
+
+  // An editor may show this as several lines, and a comment on the first would hide the rest.
+  if inner_break(line) is some(c) { fail :bad_ending(c) }
+
+  if is_skipped { :nothing } else { parse_words(words) }
+}
+
+fn parse_words(words: [Str]) -> Line fails Problem {
   match words {
     ["deal", name] => :deal(name)
     ["end"] => :end
@@ -234,6 +206,40 @@ fn parse_ends(word: Str) -> (Slot, Slot)? {
 fn parse_slot(word: Str) -> Slot? { Slot.of(try word.to_int()) }
 
 fn parse_power(word: Str) -> Power? { Power.of(try Megawatts.read(word)) }
+
+fn inner_break(line: Str) -> Char? {
+  claim (result is not none) == is_split(unicode.trim(line))
+
+  inner = unicode.trim(line)
+
+  // Few lines have a byte that can begin a break, and counting those is quicker than decoding.
+  proof lead_bytes_are_found(inner.bytes)
+  if inner.bytes.count(may_begin_break) == 0 { return none }
+  inner.char_list().first_where(is_break)
+}
+
+// Besides LF, a line can be broken by a vertical tab, a form feed, a carriage return, Unicode's
+// next line character, or its line or paragraph separator.
+fn is_break(c: Char) -> Bool {
+  c is '\u{b}' | '\u{c}' | '\r' | '\u{85}' | '\u{2028}' | '\u{2029}'
+}
+
+// The first three of those are one byte in UTF-8. U+0085 begins with 0xc2, and U+2028 and U+2029
+// begin with 0xe2.
+fn may_begin_break(byte: u8) -> Bool { byte is 0xb..=0xd | 0xc2 | 0xe2 }
+
+fn first_hidden(id: Str) -> Char? {
+  claim (result is none) == is_visible(id)
+
+  // Most ids are printable ASCII, which needs no decoding.
+  proof lead_bytes_are_found(id.bytes)
+  if id.bytes.count(byte => byte is not '!'..='~') == 0 { return none }
+  id.chars.first_where(is_hidden)
+}
+
+fn is_hidden(c: Char) -> Bool {
+  c is '\u{0}'..='\u{1f}' | '\u{7f}'..='\u{9f}' or c.is_space() or unicode.is_default_ignorable(c)
+}
 
 // The rest of this file is the format that the claims are stated in.
 
@@ -354,10 +360,23 @@ spec fn is_order_in(lines: [Str], order: Order) -> Bool {
   }
 }
 
+// Returns true if the batch holds just what this many of the lines say.
+spec fn Batch.is_reading_of(self, lines: [Str], count: Int) -> Bool {
+  0 <= count <= lines.size
+    and @orders.flat_map(order => line_indexes(order)) + open_indexes(@open_deal)
+      == range_list(0, count).filter(at => not may_be_skipped(lines[at]))
+    and (every order in @orders { is_order_in(lines, order) })
+    and depth(lines[..count]) == (if @open_deal is none { 0 } else { 1 })
+    and if @open_deal is some(deal) {
+      is_opening_in(lines, deal.line_number, deal.name)
+        and are_steps_in(lines, deal.step_line_numbers, deal.steps)
+    }
+}
+
 // Returns the lines that have been read of the open deal, if there is one.
-spec fn open_indexes(opening: (Int, Str)?, step_line_numbers: [Int]) -> [Int] {
-  (line_number, _) = opening else return []
-  [line_number - 1] + step_line_numbers.map(number => number - 1)
+spec fn open_indexes(open_deal: Deal?) -> [Int] {
+  deal = open_deal else return []
+  [deal.line_number - 1] + deal.step_line_numbers.map(line_number => line_number - 1)
 }
 
 proof fn one_more_line(lines: [Str], index: Int) {
