@@ -9,7 +9,7 @@ import system
 import ./battery { Battery }
 import ./book { Book }
 import ./report
-import ./requests { Order }
+import ./requests { BadLine, NotUtf8, Order }
 
 // Accepts or refuses a grid battery's commitments. BATTERY is a JSON file of its limits. Each line
 // of REQUESTS, or of standard input, is `propose ID firm|standby charge|discharge SLOT MW`,
@@ -42,22 +42,16 @@ fn main() -> u8 {
     return bad_input("{e}")
   }
 
-  text = decode(input) else return bad_input("the requests aren't UTF-8")
-
   // Every line is read first, since skipping a garbled one could change the verdicts after it.
-  batch = requests.parse(text) catch e {
-    return bad_input("line {e.line_number}: {e.problem.message()}")
+  batch = requests.parse(input) catch e {
+    return match e {
+      NotUtf8(_) => bad_input("the requests aren't UTF-8")
+      BadLine(bad) => bad_input("line {bad.line_number}: {bad.problem.message()}")
+    }
   }
 
   has_mistake = print_verdicts(battery, batch) catch e { return lost_output(e) }
   if has_mistake { 1 } else { 0 }
-}
-
-// A cut can split a character, so a last line with no ending is left for the reader to reject.
-fn decode(take input: List<u8>) -> Text? {
-  if input.ends_with("\n") { return input.into_text() }
-  ended_size = input.find_last('\n').map(at => at + 1) else 0
-  if input[..ended_size].utf8() is none { none } else { input.utf8_lossy() }
 }
 
 // The cli library could print this, but wouldn't say if it was lost.

@@ -66,8 +66,11 @@ fn code_point(c: Char) -> Text { "U+{Int(c).hex(4).upper_ascii()}" }
 
 pub data BadLine { line_number: Int, problem: Problem }
 
-pub fn parse(text: Str) -> List<Order> fails BadLine {
-  spec lines = text.lines()
+// This is reported ahead of any bad line, unless the bad bytes are all in a last line that was cut.
+pub data NotUtf8 {}
+
+pub fn parse(input: [u8]) -> List<Order> fails BadLine | NotUtf8 {
+  spec lines = lines_of(input)
 
   // No request is dropped, repeated or moved, into a deal or out of one, and each is what its line
   // says.
@@ -81,33 +84,48 @@ pub fn parse(text: Str) -> List<Order> fails BadLine {
   }
 
   // Requests that are cut inside a line are never read.
-  claim if succeeds { not is_cut(text) }
+  claim if succeeds { not is_cut(input) }
 
   // No request or step has an id that could differ from another by something that doesn't show.
   claim if succeeds {
     every order in result { has_visible_ids(order) }
   }
 
-  // A file is rejected just when it's cut, a line is wrong, or its deals and ends don't pair up.
-  claim fails == (is_cut(text) or (any line in lines { is_wrong(line) }) or not are_paired(lines))
+  // A file is rejected just when it's cut or isn't UTF-8, a line is wrong, or its deals and ends
+  // don't pair up.
+  claim fails
+    == (is_cut(input)
+      or input.utf8() is none
+      or (any line in lines { is_wrong(line) })
+      or not are_paired(lines))
+
+  // What's left of a cut line may read as another request, or end inside a character, so it isn't
+  // looked at. The lines before it still are, since the first fault is the one that's reported.
+  uncut = without_cut_line(input)
+  text = uncut.utf8() else fail NotUtf8 {}
+  uncut_lines = text.lines()
 
   var batch = Batch {}
-  text_lines = text.lines()
-  for index, line in text_lines {
-    invariant batch.is_reading_of(lines, index)
-    invariant every count in 0..=index { 0 <= depth(lines[..count]) <= 1 }
-    invariant every earlier in lines[..index] { not is_wrong(earlier) }
-    invariant if is_cut(text) { index < lines.size }
-
-    proof one_more_line(lines, index)
-    line_number = index + 1
-
-    // What's left of a cut line may read as another request, so it isn't looked at.
-    if line_number == text_lines.size and not text.ends_with("\n") {
-      fail BadLine { line_number, problem: :no_ending }
+  for index, line in uncut_lines {
+    invariant batch.orders.flat_map(order => line_indexes(order)) + open_indexes(batch.open_deal)
+      == range_list(0, index).filter(at => not may_be_skipped(uncut_lines[at]))
+    invariant every order in batch.orders { is_order_in(uncut_lines, order) }
+    invariant if batch.open_deal is some(deal) {
+      is_opening_in(uncut_lines, deal.line_number, deal.name)
+        and are_steps_in(uncut_lines, deal.step_line_numbers, deal.steps)
     }
 
+    invariant depth(uncut_lines[..index]) == if batch.open_deal is none { 0 } else { 1 }
+    invariant every count in 0..=index { 0 <= depth(uncut_lines[..count]) <= 1 }
+    invariant every earlier in uncut_lines[..index] { not is_wrong(earlier) }
+
+    proof one_more_line(uncut_lines, index)
+    line_number = index + 1
     batch.add(line_number, parse_line(line)) catch problem { fail BadLine { line_number, problem } }
+  }
+
+  if uncut.size < input.size {
+    fail BadLine { line_number: uncut_lines.size + 1, problem: :no_ending }
   }
 
   if batch.open_deal is some(Deal { line_number, .. }) {
@@ -115,6 +133,14 @@ pub fn parse(text: Str) -> List<Order> fails BadLine {
   }
 
   batch.orders
+}
+
+// Leaves off the last line if it has no ending. A byte order mark alone isn't a line.
+fn without_cut_line(input: [u8]) -> [u8] {
+  claim if is_cut(input) { result.size < input.size } else { result == input }
+
+  if input == "\u{feff}" { return input }
+  input[..input.find_last('\n').map(at => at + 1) else 0]
 }
 
 // The orders that have been read so far, and the deal whose end hasn't been.
@@ -244,8 +270,12 @@ fn is_hidden(c: Char) -> Bool {
 // The rest of this file is the format that the claims are stated in.
 
 // A byte order mark isn't part of a line, and is all that some editors save of an empty file.
-spec fn is_cut(text: Str) -> Bool {
-  text.size > 0 and text[text.size - 1] != '\n' and text != "\u{feff}"
+spec fn is_cut(input: [u8]) -> Bool {
+  input.size > 0 and input[input.size - 1] != '\n' and input != "\u{feff}"
+}
+
+spec fn lines_of(input: [u8]) -> [Str] {
+  if input.utf8() is some(text) { text.lines() } else { [] }
 }
 
 spec fn may_be_skipped(line: Str) -> Bool { line.is_blank() or line.trim_start().get(0) == '#' }
@@ -358,19 +388,6 @@ spec fn is_order_in(lines: [Str], order: Order) -> Bool {
       and lines.get(deal.end_line_number - 1) is some(last)
       and ends_deal(last)
   }
-}
-
-// Returns true if the batch holds just what this many of the lines say.
-spec fn Batch.is_reading_of(self, lines: [Str], count: Int) -> Bool {
-  0 <= count <= lines.size
-    and @orders.flat_map(order => line_indexes(order)) + open_indexes(@open_deal)
-      == range_list(0, count).filter(at => not may_be_skipped(lines[at]))
-    and (every order in @orders { is_order_in(lines, order) })
-    and depth(lines[..count]) == (if @open_deal is none { 0 } else { 1 })
-    and if @open_deal is some(deal) {
-      is_opening_in(lines, deal.line_number, deal.name)
-        and are_steps_in(lines, deal.step_line_numbers, deal.steps)
-    }
 }
 
 // Returns the lines that have been read of the open deal, if there is one.

@@ -4,7 +4,7 @@ fn step_in(line: Str) -> Step {
 }
 
 fn bad_line_in(text: Str) -> BadLine {
-  _ = parse(text) catch e { return e }
+  _ = parse(text) catch BadLine(e) { return e }
   panic("a bad file was read")
 }
 
@@ -104,12 +104,7 @@ test "a bad line is named, and no number is rounded to fit" {
     ("propose a firm charge 1 NaN", :bad_power),
   ]
   for (line, expected) in cases {
-    _ = parse("cancel a\n{line}\n") catch e {
-      expect e == BadLine { line_number: 2, problem: expected }
-      continue
-    }
-
-    panic("a bad line was read")
+    expect bad_line_in("cancel a\n{line}\n") == BadLine { line_number: 2, problem: expected }
   }
 }
 
@@ -166,12 +161,7 @@ test "a deal that's nested, stray or unclosed is named by its line" {
     ("deal a\n# end\n", 1, :unclosed_deal),
     ("deal a\ngarbled\nend\n", 2, :bad_form),
   )
-  _ = parse(text) catch e {
-    expect e == BadLine { line_number, problem }
-    return
-  }
-
-  panic("a bad file was read")
+  expect bad_line_in(text) == BadLine { line_number, problem }
 }
 
 // These are written out from Unicode's tables, and not asked of the library that the reader uses.
