@@ -6,26 +6,26 @@ import printf
 import ./battery { Battery, Fraction }
 import ./book { BadStep, Mistake, Refusal, Verdict }
 import ./commitments { Call }
-import ./requests { Deal, Order, Request }
+import ./requests { Deal, Order, Request, is_printable_ascii }
 
 pub fn verdict_text(order: Order, verdict: Verdict, battery: Battery) -> Text {
   match verdict {
-    :accepted => "{heading(order)}: accepted\n"
+    :accepted => headline(order, "accepted")
     :refused(refusal) => {
-      "{heading(order)}: refused: {breach_text(refusal, battery)}\n{calls_text(refusal)}"
+      headline(order, "refused: {breach_text(refusal, battery)}") + calls_text(refusal)
     }
   }
 }
 
 pub fn mistake_text(order: Order, mistake: Mistake) -> Text {
-  "{heading(order)}: error: {reason_text(mistake)}\n"
+  headline(order, "error: {reason_text(mistake)}")
 }
 
 pub fn bad_step_text(deal: Deal, bad_step: BadStep) -> Text {
   proved require 0 <= bad_step.index < deal.step_line_numbers.size
 
   line_number = deal.step_line_numbers[bad_step.index]
-  "{heading(:deal(deal))}: error: line {line_number}: {reason_text(bad_step.mistake)}\n"
+  headline(:deal(deal), "error: line {line_number}: {reason_text(bad_step.mistake)}")
 }
 
 fn reason_text(mistake: Mistake) -> Str {
@@ -36,7 +36,7 @@ fn reason_text(mistake: Mistake) -> Str {
   }
 }
 
-fn heading(order: Order) -> Text {
+fn headline(order: Order, outcome: Str) -> Text {
   (line_number, verb, name): (Int, Str, Str) = match order {
     :single(Request { line_number, step: :propose(id, _) }) => (line_number, "propose", id)
     :single(Request { line_number, step: :cancel(id) }) => (line_number, "cancel", id)
@@ -44,7 +44,13 @@ fn heading(order: Order) -> Text {
     :deal(Deal { line_number, name, .. }) => (line_number, "deal", name)
   }
 
-  "line {line_number}: {verb} {printf.replace_control_chars(name)}"
+  // Most names need no change, and so no copy.
+  if is_safe_to_print(name) { return "line {line_number}: {verb} {name}: {outcome}\n" }
+  "line {line_number}: {verb} {printf.replace_control_chars(name)}: {outcome}\n"
+}
+
+fn is_safe_to_print(name: Str) -> Bool {
+  is_printable_ascii(name) or not name.chars.any(c => c.is_unsafe_to_print())
 }
 
 fn breach_text(refusal: Refusal, battery: Battery) -> Text {

@@ -105,9 +105,9 @@ pub fn parse(input: [u8]) -> List<Order> fails BadLine | NotUtf8 {
   text = uncut.utf8() else fail NotUtf8 {}
   uncut_lines = text.lines()
 
-  var batch = Batch {}
+  var batch = Batch {}, words = List<Str>()
   for index, line in uncut_lines {
-    invariant batch.orders.flat_map(order => line_indexes(order)) + open_indexes(batch.open_deal)
+    invariant batch.line_indexes()
       == range_list(0, index).filter(at => not may_be_skipped(uncut_lines[at]))
     invariant every order in batch.orders { is_order_in(uncut_lines, order) }
     invariant if batch.open_deal is some(deal) {
@@ -121,7 +121,9 @@ pub fn parse(input: [u8]) -> List<Order> fails BadLine | NotUtf8 {
 
     proof one_more_line(uncut_lines, index)
     line_number = index + 1
-    batch.add(line_number, parse_line(line)) catch problem { fail BadLine { line_number, problem } }
+    batch.add(line_number, parse_line(line, edit words)) catch problem {
+      fail BadLine { line_number, problem }
+    }
   }
 
   if uncut.size < input.size {
@@ -148,6 +150,11 @@ type Batch { orders: List<Order> = [], open_deal: Deal? = none }
 
 // Takes the next line, pairing each deal with its end and giving it the requests in between.
 fn Batch.add(edit self, line_number: Int, take line: Line) fails Problem {
+  claim if succeeds {
+    @line_indexes()
+      == (old self).line_indexes() + if old line is :nothing { [] } else { [line_number - 1] }
+  }
+
   match take line {
     :nothing => {}
     :request(step) => if edit @open_deal is some(deal) {
@@ -172,7 +179,8 @@ fn Deal.add(edit self, line_number: Int, take step: Step) {
   @step_line_numbers.push(line_number)
 }
 
-fn parse_line(line: Str) -> Line fails Problem {
+// `words` is only scratch space. Using it again for each line is much quicker than a new list.
+fn parse_line(take line: Str, edit words: List<Str>) -> Line fails Problem {
   claim fails == is_wrong(line)
   claim if succeeds { (result is :nothing) == may_be_skipped(line) }
   claim if succeeds {
@@ -185,7 +193,7 @@ fn parse_line(line: Str) -> Line fails Problem {
   }
 
   is_skipped = line.is_blank() or line.trim_start().starts_with("#")
-  words: List<Str> = if is_skipped { [] } else { line.words().list() }
+  if is_skipped { words.clear() } else { split_words(line, edit words) }
 
   // A bad character in an id is named ahead of the line's other faults.
   if words is ["propose" | "cancel" | "trim", id, ..] and first_hidden(id) is some(c) {
@@ -195,10 +203,20 @@ fn parse_line(line: Str) -> Line fails Problem {
   // An editor may show this as several lines, and a comment on the first would hide the rest.
   if inner_break(line) is some(c) { fail :bad_ending(c) }
 
-  if is_skipped { :nothing } else { parse_words(words) }
+  if is_skipped { return :nothing }
+  parsed = parse_words(words)
+  prove if parsed is :request(step) { says(line, step) }
+  parsed
 }
 
-fn parse_words(words: [Str]) -> Line fails Problem {
+fn split_words(take line: Str, edit words: List<Str>) {
+  claim words == (old line).words().list()
+
+  words.clear()
+  for word in line.words() { words.push(word) }
+}
+
+inline fn parse_words(words: [Str]) -> Line fails Problem {
   match words {
     ["deal", name] => :deal(name)
     ["end"] => :end
@@ -233,7 +251,7 @@ fn parse_slot(word: Str) -> Slot? { Slot.of(try word.to_int()) }
 
 fn parse_power(word: Str) -> Power? { Power.of(try Megawatts.read(word)) }
 
-fn inner_break(line: Str) -> Char? {
+inline fn inner_break(line: Str) -> Char? {
   claim (result is not none) == is_split(unicode.trim(line))
 
   inner = unicode.trim(line)
@@ -259,8 +277,12 @@ fn first_hidden(id: Str) -> Char? {
 
   // Most ids are printable ASCII, which needs no decoding.
   proof lead_bytes_are_found(id.bytes)
-  if id.bytes.count(byte => byte is not '!'..='~') == 0 { return none }
+  if is_printable_ascii(id) { return none }
   id.chars.first_where(is_hidden)
+}
+
+pub fn is_printable_ascii(word: Str) -> Bool {
+  word.bytes.count(byte => byte is not '!'..='~') == 0
 }
 
 fn is_hidden(c: Char) -> Bool {
@@ -388,6 +410,10 @@ spec fn is_order_in(lines: [Str], order: Order) -> Bool {
       and lines.get(deal.end_line_number - 1) is some(last)
       and ends_deal(last)
   }
+}
+
+spec fn Batch.line_indexes(self) -> [Int] {
+  @orders.flat_map(order => line_indexes(order)) + open_indexes(@open_deal)
 }
 
 // Returns the lines that have been read of the open deal, if there is one.
