@@ -223,7 +223,7 @@ These are proved of the library, for every battery and every sequence of request
 - The book is always safe. Whichever standbys are called, for any amount up to their power in each
   of their slots, net power stays within its limits in every slot, and so does the stored energy at
   each slot's end. Losses are counted exactly. src/safety.stet has this definition of "safe", and
-  src/battery.stet the losses.
+  src/definitions/battery.stet the losses.
 - A proposal, a cancellation, a trim or a deal is refused only if the book that it would leave is
   unsafe. That book's buyers could really make the refusal's calls, which would break the limit that
   it names, in the slot that it names, and reach the amount that it gives.

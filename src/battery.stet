@@ -2,6 +2,8 @@
 
 must only panic explicitly
 
+part definitions/battery, proofs/battery
+
 import json { Json }
 
 pub type Megawatts = Decimal(6)
@@ -70,80 +72,3 @@ pub data Fraction { numerator: i128, denominator: i128 } where denominator > 0
 pub fn megawatts(watts: i128) -> Fraction { Fraction { numerator: watts, denominator: million } }
 
 pub type Limit = max_charge | max_discharge | max_energy | min_energy
-
-// The rest of this file is the physics that the claims are stated in.
-
-internal spec fn Battery.grains_per_watt_hour(self) -> Int {
-  3600 * 1_000_000 * @discharge_efficiency.units
-}
-
-internal spec fn Battery.exact_gain(self, watts: Int) -> Int {
-  joules = watts * @slot_seconds
-  if watts >= 0 {
-    joules * @charge_efficiency.units * @discharge_efficiency.units
-  } else {
-    joules * 1_000_000 * 1_000_000
-  }
-}
-
-// Charging stores watts × hours × efficiency, and discharging takes watts × hours ÷ efficiency. The
-// divisions are multiplied out here.
-pub proof fn losses_are_exact(battery: Battery, watts: Int) {
-  spec at_grid = watts * battery.slot_seconds * battery.grains_per_watt_hour()
-  spec in_store = battery.exact_gain(watts) * 3600
-
-  claim if watts >= 0 {
-    in_store * 1_000_000 == at_grid * battery.charge_efficiency.units
-  }
-
-  claim if watts <= 0 {
-    in_store * battery.discharge_efficiency.units == at_grid * 1_000_000
-  }
-
-  // Converting energy never creates any.
-  claim in_store <= at_grid
-}
-
-pub proof fn more_power_never_stores_less(battery: Battery, less: Int, more: Int) {
-  require less <= more
-
-  claim battery.exact_gain(less) <= battery.exact_gain(more)
-}
-
-// Returns true if a slot that runs at this net power, and ends with this much stored, breaks the
-// limit.
-internal spec fn Battery.is_broken(self, limit: Limit, watts: Int, grains: Int) -> Bool {
-  match limit {
-    :max_charge => watts > @max_charge_mw.units
-    :max_discharge => -watts > @max_discharge_mw.units
-    :max_energy => grains > @max_mwh.units * @grains_per_watt_hour()
-    :min_energy => grains < @min_mwh.units * @grains_per_watt_hour()
-  }
-}
-
-// If a slot could break several limits, a refusal names the one with the lowest rank.
-pub spec fn rank(limit: Limit) -> Int {
-  match limit {
-    :max_charge => 1
-    :max_discharge => 2
-    :max_energy => 3
-    :min_energy => 4
-  }
-}
-
-// Returns true if the amount is that slot's MW or MWh, whichever the limit is about.
-internal spec fn Battery.is_reading(
-  self,
-  amount: Fraction,
-  limit: Limit,
-  watts: Int,
-  grains: Int,
-) -> Bool {
-  (numerator, denominator) = match limit {
-    :max_charge => (watts, 1_000_000)
-    :max_discharge => (-watts, 1_000_000)
-    :max_energy | :min_energy => (grains, 1_000_000 * @grains_per_watt_hour())
-  }
-
-  amount.numerator == numerator and amount.denominator == denominator
-}

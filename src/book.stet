@@ -2,7 +2,7 @@
 
 must only panic explicitly
 
-part changes, proofs/book
+part changes, definitions/book, proofs/book/edges, proofs/book/restoring, proofs/book/steps
 
 import ./battery { Battery, Limit, Watts, more_power_never_stores_less, rank }
 import ./commitments { Call, Calls, Commitment, Direction, Slots }
@@ -258,105 +258,6 @@ fn holder(
   commitments: Map<Text, Commitment>,
 ) -> Commitment? {
   if named.get(id) is some(latest) { latest } else { commitments.get(id) }
-}
-
-// Returns the commitments that these steps would leave.
-spec fn after(held: Commitments, steps: [Step]) -> Commitments {
-  claim result.size() <= held.size() + steps.size
-
-  last = steps.last() else return held
-  after_step(after(held, steps[..steps.size - 1]), last)
-}
-
-spec fn after_step(held: Commitments, step: Step) -> Commitments {
-  match step {
-    :propose(id, proposal) => held.with_entry(id, proposal)
-    :cancel(id) => held.without(id)
-    :trim(id, Slots { slot, slot_count }) => {
-      whole = held.get(id) else return held
-      held.with_entry(id, Commitment { ..whole, slot, slot_count })
-    }
-  }
-}
-
-spec fn mistake_in(held: Commitments, step: Step) -> Mistake? {
-  match step {
-    :propose(id, _) => if held.has(id) { :id_in_use } else { none }
-    :cancel(id) => if held.has(id) { none } else { :unknown_id }
-    :trim(id, kept) => {
-      whole = held.get(id) else return :unknown_id
-      is_covered =
-        whole.slot <= kept.slot and kept.slot + kept.slot_count <= whole.slot + whole.slot_count
-      if is_covered { none } else { :not_covered }
-    }
-  }
-}
-
-// Returns true if the change starts from what its id holds, and at most takes slots away from that.
-spec fn is_change_of(held: Commitments, change: Change) -> Bool {
-  Change { id, outgoing, incoming } = change
-  outgoing == held.get(id)
-    and differ_only_at_ends(outgoing, incoming)
-    and (outgoing is none or every slot: Int {
-      if is_in(incoming, slot) { is_in(outgoing, slot) }
-    })
-}
-
-spec fn with_changes(held: Commitments, changes: [Change]) -> Commitments {
-  last = changes.last() else return held
-  with_held(with_changes(held, changes[..changes.size - 1]), last.id, last.incoming)
-}
-
-spec fn has_no_mistake(held: Commitments, steps: [Step]) -> Bool {
-  every index in 0..steps.size {
-    mistake_in(after(held, steps[..index]), steps[index]) is none
-  }
-}
-
-// Returns true if all that may have changed is that this id's commitment has lost some slots.
-spec fn only_gives_up_slots(held: Commitments, left: Commitments, id: Text) -> Bool {
-  (every other: Text { other == id or left.get(other) == held.get(other) })
-    and match (held.get(id), left.get(id)) {
-      (some(was), some(now)) => (now.kind, now.direction, now.power)
-          == (was.kind, was.direction, was.power)
-        and every slot in now.slot..now.slot + now.slot_count {
-          was.slot <= slot < was.slot + was.slot_count
-        }
-      (none, none) => true
-      else => false
-    }
-}
-
-// A trim in a deal only gives up slots of what the earlier steps left.
-pub proof fn trim_step_only_gives_up_slots(held: Commitments, steps: [Step], index: Int) {
-  require has_no_mistake(held, steps), 0 <= index < steps.size
-
-  claim if steps[index] is :trim(id, _) {
-    only_gives_up_slots(after(held, steps[..index]), after(held, steps[..index + 1]), id)
-  }
-}
-
-spec fn is_first_mistake(held: Commitments, steps: [Step], index: Int, mistake: Mistake) -> Bool {
-  0 <= index < steps.size
-    and has_no_mistake(held, steps[..index])
-    and mistake_in(after(held, steps[..index]), steps[index]) == mistake
-}
-
-// Returns true if this book and verdict are the right answer to asking the earlier book to hold the
-// wanted commitments.
-spec fn Book.is_outcome(self, earlier: Book, wanted: Commitments, verdict: Verdict) -> Bool {
-  match verdict {
-    :accepted => @battery == earlier.battery and SpecMap.of(@commitments) == wanted
-    :refused(refusal) => identical(self, earlier) and is_justified(refusal, @battery, wanted)
-  }
-}
-
-spec fn is_justified(refusal: Refusal, battery: Battery, wanted: Commitments) -> Bool {
-  not is_safe(battery, wanted)
-    and is_evidence(battery, wanted, refusal.calls.entry_list(), refusal.breach)
-    and is_first(battery, wanted, refusal.breach)
-    and is_worst(battery, wanted, refusal.calls.entry_list(), refusal.breach)
-    and are_relevant(refusal.calls, refusal.breach)
 }
 
 // Calls in full every standby that the changes would leave and that can make the breach worse.

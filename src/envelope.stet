@@ -6,6 +6,8 @@
 
 must only panic explicitly
 
+part definitions/envelope, proofs/envelope
+
 import ./battery { Battery, Fraction, Limit, Watts, megawatts, more_power_never_stores_less, rank }
 
 // Slots are numbered from 0, and the battery has its starting energy when slot 0 begins.
@@ -134,131 +136,4 @@ pub fn Envelope.first_breach(self, battery: Battery) -> Breach? {
   }
 
   none
-}
-
-// The rest of this file defines the words that the claims use.
-
-pub spec type Edge = bottom | top
-
-spec fn are_in_order(swings: [Swing]) -> Bool {
-  every i in 0..swings.size, j in 0..i { swings[j].slot < swings[i].slot }
-}
-
-spec fn low_in(swings: [Swing], slot: Int) -> Int {
-  swings.sum(swing => if swing.slot == slot { swing.low } else { 0 })
-}
-
-spec fn high_in(swings: [Swing], slot: Int) -> Int {
-  swings.sum(swing => if swing.slot == slot { swing.high } else { 0 })
-}
-
-pub spec fn Envelope.low(self, slot: Int) -> Int { low_in(@swings, slot) }
-
-pub spec fn Envelope.high(self, slot: Int) -> Int { high_in(@swings, slot) }
-
-// Returns true if the slot's shifted range is still one that a Swing can hold.
-pub spec fn Envelope.can_shift(self, slot: Int, low: Int, high: Int) -> Bool {
-  -(1 << 127) < @low(slot) + low <= @high(slot) + high < 1 << 127
-}
-
-pub spec fn Envelope.power(self, edge: Edge, slot: Int) -> Int {
-  if edge == :top { @high(slot) } else { @low(slot) }
-}
-
-// Returns the grains stored as this slot begins, if every slot runs at one edge of its range.
-pub spec fn Envelope.stored(self, battery: Battery, edge: Edge, slot: Int) -> Int {
-  if slot <= 0 {
-    return battery.start_mwh.units * battery.grains_per_watt_hour()
-  }
-
-  @stored(battery, edge, slot - 1) + battery.exact_gain(@power(edge, slot - 1))
-}
-
-pub spec fn edge_toward(limit: Limit) -> Edge {
-  if limit is :max_charge | :max_energy { :top } else { :bottom }
-}
-
-pub spec fn Envelope.breaks(self, battery: Battery, limit: Limit, slot: Int) -> Bool {
-  edge = edge_toward(limit)
-  battery.is_broken(limit, @power(edge, slot), @stored(battery, edge, slot + 1))
-}
-
-pub spec fn Envelope.fits(self, battery: Battery, slot: Int) -> Bool {
-  not @breaks(battery, :max_charge, slot)
-    and not @breaks(battery, :max_discharge, slot)
-    and not @breaks(battery, :max_energy, slot)
-    and not @breaks(battery, :min_energy, slot)
-}
-
-pub spec fn Envelope.fits_until(self, battery: Battery, breach: Breach) -> Bool {
-  (every slot in 0..breach.slot { @fits(battery, slot) }) and every limit: Limit {
-    if rank(limit) < rank(breach.limit) { not @breaks(battery, limit, breach.slot) }
-  }
-}
-
-pub spec fn Envelope.shows(self, battery: Battery, breach: Breach) -> Bool {
-  edge = edge_toward(breach.limit)
-  watts = @power(edge, breach.slot)
-  grains = @stored(battery, edge, breach.slot + 1)
-  battery.is_broken(breach.limit, watts, grains)
-    and battery.is_reading(breach.reached, breach.limit, watts, grains)
-}
-
-// Across slots that aren't in the list, the battery keeps its energy, and so stays within its
-// limits.
-proof fn idle_slots_fit(envelope: Envelope, battery: Battery, from: Int, to: Int) {
-  require 0 <= from <= to
-  require every swing in envelope.swings { swing.slot < from or swing.slot >= to }
-  require not battery.is_broken(:max_energy, 0, envelope.stored(battery, :top, from))
-  require not battery.is_broken(:min_energy, 0, envelope.stored(battery, :bottom, from))
-  decreases to - from
-
-  claim envelope.stored(battery, :top, to) == envelope.stored(battery, :top, from)
-  claim envelope.stored(battery, :bottom, to) == envelope.stored(battery, :bottom, from)
-  claim every slot in from..to { envelope.fits(battery, slot) }
-
-  if from < to { idle_slots_fit(envelope, battery, from, to - 1) }
-}
-
-proof fn splice_keeps_the_rest(
-  swings: [Swing],
-  from: Int,
-  to: Int,
-  middle: [Swing],
-  first: Int,
-  last: Int,
-) {
-  require 0 <= from <= to <= swings.size
-  require every at in 0..swings.size { (from <= at < to) == (first <= swings[at].slot <= last) }
-  require every swing in middle { first <= swing.slot <= last }
-
-  spec spliced = swings[..from] + middle + swings[to..]
-  claim every slot: Int {
-    source = if first <= slot <= last { middle } else { swings }
-    low_in(spliced, slot) == low_in(source, slot)
-      and high_in(spliced, slot) == high_in(source, slot)
-  }
-}
-
-// There's only one way to hold a set of ranges, so undoing a shift leaves no trace.
-pub proof fn same_ranges_are_identical(a: Envelope, b: Envelope) {
-  require every slot: Int { a.low(slot) == b.low(slot) and a.high(slot) == b.high(slot) }
-
-  claim identical(a, b)
-
-  swings_are_found(a, b)
-  swings_are_found(b, a)
-}
-
-proof fn swings_are_found(a: Envelope, b: Envelope) {
-  require every slot: Int { a.low(slot) == b.low(slot) and a.high(slot) == b.high(slot) }
-
-  claim every swing in a.swings { b.swings.has(swing) }
-
-  prove every swing in a.swings { b.swings.has(swing) } by {
-    prove a.low(swing.slot) == swing.low and a.high(swing.slot) == swing.high
-    if b.swings.find_where(other => other.slot == swing.slot) is some(at) {
-      prove b.low(swing.slot) == b.swings[at].low and b.high(swing.slot) == b.swings[at].high
-    }
-  }
 }
