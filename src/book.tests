@@ -30,6 +30,8 @@ fn expect_refusal(verdict: Verdict, slot: Slot, limit: Limit, reached: Int, call
   expect calls.keys().sorted() == called
 }
 
+// Proposals.
+
 test "commitments in one slot share its power" {
   var book = book_with(lossless, [("a", standby(:charge, 0, 1)), ("b", standby(:charge, 1, 6))])
   expect_refusal(book.propose("c", standby(:charge, 1, 5)), 1, :max_charge, 11, ["b", "c"])
@@ -98,6 +100,8 @@ test "the largest numbers are handled exactly" {
   expect_refusal(verdict, 0, :max_energy, 250_001_000_000_000, [])
 }
 
+// Cancellations.
+
 test "a charge can't be canceled while a later promise needs its energy" {
   var book = book_with(lossless, [
     ("in", firm(:charge, 0, 5)),
@@ -131,6 +135,8 @@ test "a cancellation frees its id and its energy" {
   expect book.cancel("a") fails :unknown_id
   expect book.propose("a", firm(:discharge, 5, 10)) is :accepted
 }
+
+// Blocks.
 
 test "a block is accepted, refused and canceled whole" {
   var book = Book.new(lossless)
@@ -167,6 +173,8 @@ test "the longest block can end in the last slot" {
   expect_refusal(book.propose("b", firm(:charge, last, 1)), last, :max_energy, 21, ["a"])
   expect book.cancel("a") is :accepted
 }
+
+// Deals.
 
 test "a deal moves a purchase that can be neither canceled nor replaced alone" {
   var book = book_with(lossless, [
@@ -238,6 +246,8 @@ test "a deal's steps can add up to more than 64 bits" {
   verdict = book.deal(List.filled_by(20_000, n => Step.cancel("in{n}")))
   expect_refusal(verdict, 0, :max_discharge, 20_000_000_000_000, [])
 }
+
+// Trims.
 
 test "a trim leaves the book that selling just those slots would have" {
   kind = each(Kind.all)
