@@ -3,13 +3,7 @@
 # so, whether the loss is found partway through or only as the last of the output is flushed.
 set -eu
 
-cat > battery.json <<END
-{
-  "slot_seconds": 3600, "start_mwh": 10, "min_mwh": 0, "max_mwh": 20,
-  "max_charge_mw": 10, "max_discharge_mw": 10,
-  "charge_efficiency": 1, "discharge_efficiency": 1
-}
-END
+battery=$(dirname "$0")/../example/battery.json
 
 echo 'propose a firm charge 0 1' > accepted.txt
 echo 'cancel a' > mistaken.txt
@@ -17,13 +11,13 @@ awk 'BEGIN { for (n = 0; n < 50000; n++) print "propose a firm charge 0 1\ncance
 
 for requests in accepted.txt mistaken.txt long.txt; do
   code=0
-  "$PROGRAM" battery.json "$requests" >&- 2> errors || code=$?
+  "$PROGRAM" "$battery" "$requests" >&- 2> errors || code=$?
   test "$code" = 3
   grep -q '^envelope: the output is incomplete: ' errors
 done
 
 # A reader that stops early ends the command by SIGPIPE, as it does other commands.
-{ code=0; "$PROGRAM" battery.json long.txt || code=$?; echo "$code" > code; } | head -n 1 > first
+{ code=0; "$PROGRAM" "$battery" long.txt || code=$?; echo "$code" > code; } | head -n 1 > first
 test "$(cat first)" = 'line 1: propose a: accepted'
 test "$(cat code)" = 141
 

@@ -3,13 +3,7 @@
 # made up exactly, so any rounding would add up and change one of the last verdicts.
 set -eu
 
-cat > battery.json <<END
-{
-  "slot_seconds": 900, "start_mwh": 8.76, "min_mwh": 0, "max_mwh": 100,
-  "max_charge_mw": 50, "max_discharge_mw": 50,
-  "charge_efficiency": 0.9, "discharge_efficiency": 0.7
-}
-END
+battery=$(dirname "$0")/batteries/large.json
 
 # Each pair of slots stores 0.225 MWh and takes it out again. Its standby may take 0.0005 MWh more,
 # and the year's 17,520 standbys may take just the 8.76 MWh that the battery starts with.
@@ -25,7 +19,7 @@ awk 'BEGIN {
 }' > requests.txt
 
 began=$(date +%s)
-"$PROGRAM" battery.json requests.txt > out
+"$PROGRAM" "$battery" requests.txt > out
 singly=$(($(date +%s) - began))
 
 refusal='line 52561: propose watt: refused: slot 35039 would end with about -0.000001 MWh,'
@@ -48,7 +42,7 @@ test "$(grep -c '^  if reserve.* is called to discharge 0.0014 MW' out)" = 17520
 } > deals.txt
 
 began=$(date +%s)
-"$PROGRAM" battery.json deals.txt > out
+"$PROGRAM" "$battery" deals.txt > out
 test $(($(date +%s) - began)) -le "$singly"
 
 diff - out <<END

@@ -2,13 +2,7 @@
 # Trims the longest block in a book far larger than a year, through the built program, $PROGRAM.
 set -eu
 
-cat > battery.json <<END
-{
-  "slot_seconds": 900, "start_mwh": 8.76, "min_mwh": 0, "max_mwh": 100,
-  "max_charge_mw": 50, "max_discharge_mw": 50,
-  "charge_efficiency": 0.9, "discharge_efficiency": 0.7
-}
-END
+battery=$(dirname "$0")/batteries/large.json
 
 # Ten of the longest blocks leave 0.128 MW for one slot after them. Trimming a thousand slots off
 # the first, ten at a time, frees just 0.061 MW more.
@@ -21,7 +15,7 @@ awk 'BEGIN {
   print "propose sale firm discharge 400000 0.189"
 }' > requests.txt
 
-"$PROGRAM" battery.json requests.txt > out
+"$PROGRAM" "$battery" requests.txt > out
 
 refusal='line 112: propose sale: refused: slot 400000 would end with about -0.000001 MWh,'
 test "$(grep refused out)" = "$refusal below the limit of 0 MWh"

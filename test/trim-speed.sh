@@ -1,14 +1,8 @@
 #!/bin/sh
-# Gives up a year's standbys a slot at a time, through the built program, $PROGRAM.
+# Times giving up a year's standbys a slot at a time, through the built program, $PROGRAM.
 set -eu
 
-cat > battery.json <<END
-{
-  "slot_seconds": 900, "start_mwh": 10, "min_mwh": 2, "max_mwh": 20,
-  "max_charge_mw": 10, "max_discharge_mw": 10,
-  "charge_efficiency": 0.9, "discharge_efficiency": 0.8
-}
-END
+battery=$(dirname "$0")/batteries/small.json
 
 # Proposes ten standbys for the year, and then runs the requests on standard input. All of them have
 # to be accepted in ten seconds. That's processor time, since other scripts run beside this one.
@@ -18,7 +12,7 @@ expect_quick() {
     echo "propose s$n standby discharge 0-35039 0.00005"
   done > requests.txt
   cat >> requests.txt
-  (ulimit -t 10; exec "$PROGRAM" battery.json requests.txt > out)
+  (ulimit -t 10; exec "$PROGRAM" "$battery" requests.txt > out)
   test "$(grep -c ': accepted$' out)" = "$2"
 }
 
