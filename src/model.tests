@@ -219,10 +219,9 @@ pub fn take_steps(edit promises: Map<Text, Promise>, steps: [Step]) -> BadStep? 
   none
 }
 
-// Most generated deals have a wrong id, and so aren't judged. This makes every id right, by
-// canceling one that's in use before it's proposed, and leaving out other cancellations. It keeps
-// the trims that aren't mistakes.
-pub fn with_right_ids(world: World, orders: [Order]) -> List<Order> {
+// Most generated deals have a mistake, and so aren't judged. This cancels an id that's in use
+// before it's proposed again, and leaves out each cancellation or trim whose id or slots are wrong.
+pub fn without_mistakes(world: World, orders: [Order]) -> List<Order> {
   var promises = Map<Text, Promise>(), mended = List<Order>()
   for order in orders {
     var wanted = promises, steps = List<Step>()
@@ -297,11 +296,11 @@ fn expect_agreement(world: World, orders: [Order]) -> Book {
 
 test "the book agrees with trying every pattern of calls" (world: World, orders: List<Order>) {
   _ = expect_agreement(world, orders)
-  _ = expect_agreement(world, with_right_ids(world, orders))
+  _ = expect_agreement(world, without_mistakes(world, orders))
 }
 
 test "one deal restores a book, in any order" (world: World, orders: List<Order>, seed: u64) {
-  book = expect_agreement(world, with_right_ids(world, orders))
+  book = expect_agreement(world, without_mistakes(world, orders))
   var steps = book.commitments.map((id, commitment) => library.Step.propose(id, commitment))
   var rng = random.new(seed), restored = Book.new(book.battery)
   rng.shuffle(edit steps)

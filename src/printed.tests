@@ -8,7 +8,7 @@ import ./commitments { Direction }
 import ./main as command
 import ./model {
   Called, Order, Promise, Ratio, Span, Step, World, cramped_worlds, every_promise, every_span,
-  excess, first_unsafe_slot, replay, roomy, take_steps, with_right_ids,
+  excess, first_unsafe_slot, replay, roomy, take_steps, without_mistakes,
 }
 
 type Amount = Decimal(6)
@@ -180,7 +180,7 @@ fn expect_every_breach(answers: [Answer], verb: Str) {
 test "every printed verdict is true" (world: World, orders: List<Order>) with scenarios {
   scenarios.run(command.main, autostart: false, () => {
     _ = audit(world, orders)
-    _ = audit(world, with_right_ids(world, orders))
+    _ = audit(world, without_mistakes(world, orders))
   })
 }
 

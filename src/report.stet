@@ -74,6 +74,9 @@ fn calls_text(refusal: Refusal) -> Text {
   var text = ""
   for entry in refusal.calls.entry_list().sorted_by(entry => (entry.value.slot, entry.key[..])) {
     call = entry.value
+
+    // The reader lets no control character into an id, but it does allow U+10FE80 to U+10FEFF. Stet
+    // uses those for bytes that aren't UTF-8, and so this replaces them too.
     id = printf.replace_control_chars(entry.key)
     power = call.power.text().without_trailing_zeros()
     text.add("  if {id} is called to {call.direction.name} {power} MW in {slots_text(call)}\n")

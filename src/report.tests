@@ -106,8 +106,13 @@ test "an id is printed as it was written" {
     == 2
 }
 
+test "an id's character that stands for a stray byte is printed as U+FFFD" {
+  id = each("\u{10fe80}c", "\u{10feff}c")
+  expect last_verdict(lossless, ["propose {id} standby charge 0 11"]).count(" \u{fffd}c") == 2
+}
+
 test "an id can't send codes to the terminal" {
-  // The reader rejects this id, but the library takes it.
+  // The reader rejects this id, so this only shows that the report doesn't rely on that.
   id = "\u{1b}c"
   proposal = Commitment { kind: :standby, direction: :charge, slot: 0, power: 11 }
   order = Order.single(Request { line_number: 1, step: :propose(id, proposal) })

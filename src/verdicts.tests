@@ -242,7 +242,7 @@ test "a deal restores a book whose commitments rely on each other" with scenario
   expect_run(input, CommandResult { stdout }, battery: starting_with(2))
 }
 
-test "a deal's name is printed as an id is" with scenarios {
+test "a control character in a deal's name is printed as U+FFFD" with scenarios {
   expect_run("deal \u{1b}cÜ#\nend\n", CommandResult {
     stdout: "line 1: deal \u{fffd}cÜ#: accepted\n",
   })
