@@ -1,45 +1,55 @@
 # Reserve commitment envelope
 
-A library that accepts or refuses a grid battery's charge, discharge and standby commitments, and a
-small command that runs it over a file. A proposal, a cancellation, a trim or a deal of several is
-accepted just when no pattern of standby calls could then break a power or energy limit, in any
-slot. A refusal shows such a pattern.
+The operator of a grid battery sells promises to charge or discharge in future time slots. This
+library tells the operator which promises the battery can keep, and a small command runs it over a
+file of them.
 
-## The command
+A promise is called a *commitment*, and there are two kinds. A *firm* commitment runs at its power
+for the whole slot. A *standby* lets its buyer *call* for anything from nothing up to its power, so
+nobody knows beforehand how much energy it will move.
+
+The commitments that have been accepted make up the *book*. A change to the book is accepted just
+when no pattern of calls could then break a power or energy limit, in any slot. Otherwise it's
+refused, and the refusal shows calls that would break one.
+
+## An example
+
+Build the command, and give it a battery and a file of requests:
 
     stet build
     tmp/main example/battery.json example/requests.txt
 
-The first file describes the battery, and every field is required:
+The battery in example/battery.json has hourly slots. It starts with 10 MWh, and has to keep from 2
+to 20 MWh:
 
-| Field | Meaning |
-|-|-|
-| `slot_seconds` | The length of a slot. Slots are numbered from 0, and there's no last one to set |
-| `start_mwh` | The energy stored as slot 0 begins |
-| `min_mwh`, `max_mwh` | The limits on stored energy |
-| `max_charge_mw`, `max_discharge_mw` | The limits on a slot's net power, at the grid connection |
-| `charge_efficiency`, `discharge_efficiency` | The share that survives each way: above 0, at most 1 |
+    {
+      "slot_seconds": 3600,
+      "start_mwh": 10,
+      "min_mwh": 2,
+      "max_mwh": 20,
+      "max_charge_mw": 10,
+      "max_discharge_mw": 10,
+      "charge_efficiency": 0.9,
+      "discharge_efficiency": 0.8
+    }
 
-The second file, or standard input, has a request on each line. Blank lines and lines that begin
-with `#` are skipped. Lines end with LF or CR LF. A file is rejected if any other break splits a
-line, such as CR alone or an editor's soft line break, since a comment could then hide a request.
+These are the requests in example/requests.txt. The first proposes a firm commitment named `night`,
+to charge in slot 2 at 10 MW.
 
-    propose ID firm|standby charge|discharge SLOT MW
-    cancel ID
-    trim ID SLOT
+    # Charge overnight, and stand by for the evening peak.
+    propose night firm charge 2 10
+    propose peak standby discharge 18 10
 
-The last line needs its ending too, even if it's a comment or only spaces. Without one, the requests
-may have been cut short, so nothing is decided. Empty input is fine, and the battery's file needs no
-ending. A cut exactly between lines or two files that are already joined can't be detected.
+    # This fits the morning, but would leave too little for the evening.
+    propose morning firm discharge 8 4
+    propose morning firm discharge 8 3.6
 
-An ID may be in any script, such as `café` or `電池`. It's bad input if it has a control character, or
-one that Unicode calls white space or default ignorable, such as a no-break or zero-width space. The
-message names the first, as in `U+200B`. Ids whose visible letters merely look alike are still
-different, as are a Latin and a Cyrillic `a`, or `é` as one character and as two. Comments, deals'
-names and the library's ids have no such rule.
+    # The other promises rely on the night's charge.
+    cancel night
+    cancel peak
+    cancel night
 
-A firm commitment runs at its power for the whole slot. A standby runs at anything from nothing up
-to its power, as its buyer chooses. The example prints:
+The command prints a verdict for each:
 
     line 2: propose night: accepted
     line 3: propose peak: accepted
@@ -51,8 +61,37 @@ to its power, as its buyer chooses. The example prints:
     line 11: cancel peak: accepted
     line 12: cancel night: accepted
 
+After losses, the night's charge brings the battery to 19 MWh, and a full call on `peak` would take
+12.5 of them. Line 6 would take 5 more and leave only 1.5, so it's refused. Line 7 leaves exactly 2.
+
 A refusal names the earliest slot in danger, and the worst calls for it, though fewer may be enough.
 Standbys that it doesn't list aren't called.
+
+## The command
+
+### The battery
+
+The first file describes the battery, and every field is required:
+
+| Field | Meaning |
+|-|-|
+| `slot_seconds` | The length of a slot. Slots are numbered from 0, and there's no last one to set |
+| `start_mwh` | The energy stored as slot 0 begins |
+| `min_mwh`, `max_mwh` | The limits on stored energy |
+| `max_charge_mw`, `max_discharge_mw` | The limits on a slot's net power, at the grid connection |
+| `charge_efficiency`, `discharge_efficiency` | The share that survives each way: above 0, at most 1 |
+
+### Requests
+
+The second file has a request on each line. If it's left out, the command reads standard input.
+Blank lines and lines that begin with `#` are skipped.
+
+    propose ID firm|standby charge|discharge SLOT MW
+    cancel ID
+    trim ID SLOT
+
+`propose` adds a commitment under an id of your choice, `cancel` removes one, and `trim` gives up
+some of its slots. Each run starts with an empty book, and decides the requests in order.
 
 ### Blocks and deals
 
@@ -60,9 +99,10 @@ SLOT may be a block, `FIRST-LAST`, of up to 40,000 slots. That's one commitment 
 each slot, both ends included, and it's accepted, refused and canceled whole. A standby's buyer may
 call a different amount in each slot. A refusal shows just the slots that bear on the breach.
 
-The requests between `deal NAME` and `end` are a deal's steps. Only the book that the last step
-would leave is judged, and then all of them take effect or none does. Steps take and free ids in
-order, so canceling an id and proposing it again amends it. NAME is only a label. Deals don't nest.
+A deal is several requests that are accepted or refused together. Its steps are the requests between
+`deal NAME` and `end`. Only the book that the last step would leave is judged. Steps take and free
+ids in order, so canceling an id and proposing it again amends it. If a step is an error, the first
+such step is reported and nothing changes. NAME is only a label, and deals don't nest.
 
     deal dc
       propose down standby charge 0-3 2
@@ -101,8 +141,10 @@ slots that it gives up, as its cancellation would be.
     trim night 0-2
     trim night 2-3
 
-With the example's battery, the trims print:
+With the example's battery, that prints:
 
+    line 1: propose night: accepted
+    line 2: propose peak: accepted
     line 3: trim night: refused: slot 18 would end with 1.1 MWh, below the limit of 2 MWh
       if peak is called to discharge 10 MW in slot 18
     line 4: trim night: accepted
@@ -110,9 +152,10 @@ With the example's battery, the trims print:
 
 ### Slots that ran
 
-The book can't tell what ran, and a slot that's trimmed off or canceled counts as if it had never
-been sold. If energy moved in it, the book forgets that, and could sell the same energy twice. So as
-time passes:
+The book has no clock, and can't tell what ran. A standby stays uncertain in every slot that it
+still covers, and a slot that's trimmed off or canceled counts as if it had never been sold. If
+energy moved in that slot, the book forgets it, and could sell the same energy twice. So as time
+passes:
 - Keep firm slots that ran. Don't trim them off, or cancel their commitment.
 - Trim a standby's past slots off if it wasn't called in them.
 - If it was called, make one deal that trims it and proposes what ran as firm, with a new id for
@@ -138,6 +181,22 @@ With the example's battery, that prints:
     line 7: propose peak: accepted
 
 After the trim alone, line 6 would have been accepted, though it needs the 1 MWh that the call took.
+
+### Line endings and ids
+
+Lines end with LF or CR LF. A file is rejected if any other break splits a line, such as CR alone or
+an editor's soft line break, since a comment could then hide a request.
+
+The last line needs its ending too, even if it's a comment or only spaces. Without one, the requests
+may have been cut short, so nothing is decided. Empty input is fine, and the battery's file needs no
+ending. The command can't detect a cut that falls exactly between lines, or two files that are
+already joined.
+
+An id may be in any script, such as `café` or `電池`. It's bad input if it has a control character, or
+one that Unicode calls white space or default ignorable, such as a no-break or zero-width space. The
+message names the first, as in `U+200B`. Ids whose visible letters merely look alike are still
+different, as are a Latin and a Cyrillic `a`, or `é` as one character and as two. Comments, deals'
+names and the library's ids have no such rule.
 
 ### Exit codes
 
@@ -248,8 +307,8 @@ These are proved of the command:
 - The reader of requests skips only blank lines and those that begin with `#`. Every other line
   opens a deal, ends one or becomes one request, in order, with its line number and just the name,
   id and values that are written. A deal's steps are the requests between its two lines. It rejects
-  the text just when its last line has no ending, a line breaks the format, or a deal is nested,
-  unopened or unclosed.
+  the file just when its last line has no ending, it isn't UTF-8, a line breaks the format, or a
+  deal is nested, unopened or unclosed.
 - No request or step that it reads has an id with a control character, white space or a default
   ignorable. Which characters are default ignorable comes from Stet's Unicode library, and is tested
   here against a list, for every character.
@@ -264,6 +323,7 @@ These are only tested:
   book for your battery, and prints every verdict truly. The tests read each refusal's calls back
   from the output, and replay them in a separate model, which tries every pattern of whole-megawatt
   calls on small batteries.
+- That the command's examples on this page run as shown.
 - That another project can import the library and make each call.
 - The order of the printed calls, and the rounding of a printed amount.
 - That the reader's limits are the ones given above: 40,000 slots, 10⁹ MW and six decimal places.

@@ -6,7 +6,16 @@ import ./command { battery_json, expect_run, rejected, starting_with, with_tool 
 const example_requests: Str = embed "../example/requests.txt"
 const readme: Str = embed "../README.md"
 
-fn as_code_block(text: Str) -> Text { "\n\n{text.lines().map(line => "    {line}\n").join("")}\n" }
+fn as_code_block(text: Str) -> Text {
+  "\n\n{text.lines().map(line => if line == "" { "\n" } else { "    {line}\n" }).join("")}\n"
+}
+
+// Returns README.md's code blocks, without their indent.
+fn readme_blocks() -> List<Text> {
+  readme.split_text("\n\n")
+    .filter(paragraph => paragraph.starts_with("    "))
+    .map(block => block.lines().map(line => "{line.trim_prefix("    ")}\n").join(""))
+}
 
 // The examples and the help.
 
@@ -28,6 +37,10 @@ test "the example is decided, and a refusal isn't an error" with scenarios {
     expect run_command("battery requests") == CommandResult { stdout: expected }
     expect run_command("battery", input: example_requests) == CommandResult { stdout: expected }
   })
+
+  for shown in [battery_json, example_requests, expected[..]] {
+    expect readme.contains(as_code_block(shown))
+  }
 }
 
 test "README.md shows how to record a called standby, and that runs as shown" with scenarios {
@@ -52,6 +65,15 @@ test "README.md shows how to record a called standby, and that runs as shown" wi
     """
   expect_run(input, CommandResult { stdout })
   expect readme.contains(as_code_block(input)) and readme.contains(as_code_block(stdout))
+}
+
+test "README.md's examples of deals and trims run as shown" with scenarios {
+  blocks = readme_blocks()
+  opening = each("deal dc\n", "propose night firm charge 0-4 2\n")
+  at = blocks.find_where(block => block.starts_with(opening)) else panic("that example is gone")
+
+  // Each ends with an error.
+  expect_run(blocks[at], CommandResult { exit_code: 1, stdout: blocks[at + 1] })
 }
 
 test "the help warns against trimming or canceling slots that ran" with scenarios {
