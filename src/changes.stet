@@ -8,7 +8,7 @@ part of book
 // The id is borrowed, so that a call such as `Book.cancel` doesn't have to copy it into a Step.
 data Change { id: Str, outgoing: Commitment?, incoming: Commitment? }
 
-internal fn Step.id(self) -> Str {
+fn Step.id(self) -> Str {
   match self {
     :propose(id, _) | :cancel(id) | :trim(id, _) => id
   }

@@ -25,8 +25,14 @@ spec fn is_split(line: Str) -> Bool {
 
 spec fn has_visible_ids(order: Order) -> Bool {
   match order {
-    :single(request) => is_visible(request.step.id())
-    :deal(deal) => deal.steps.all(step => is_visible(step.id()))
+    :single(request) => is_visible(id_of(request.step))
+    :deal(deal) => deal.steps.all(step => is_visible(id_of(step)))
+  }
+}
+
+spec fn id_of(step: Step) -> Str {
+  match step {
+    :propose(id, _) | :cancel(id) | :trim(id, _) => id
   }
 }
 
@@ -49,7 +55,7 @@ spec fn is_request(line: Str) -> Bool {
 
 spec fn says(line: Str, step: Step) -> Bool {
   words = line.words().list()
-  is_visible(step.id()) and match step {
+  is_visible(id_of(step)) and match step {
     :cancel(id) => words.size == 2 and words[0] == "cancel" and words[1] == id
     :trim(id, kept) => words.size == 3
       and words[0] == "trim"
