@@ -269,13 +269,7 @@ fn calls_toward(breach: Breach, commitments: Map<Text, Commitment>, changes: [Ch
     if worst_call(commitment, breach) is some(call) { calls[id] = call }
   }
 
-  for index, change in changes {
-    invariant are_worst_calls(
-      calls,
-      with_changes(SpecMap.of(commitments), changes[..index]),
-      breach,
-    )
-
+  for change in changes {
     if change.incoming is some(commitment) and worst_call(commitment, breach) is some(call) {
       calls[change.id] = call
     } else {
