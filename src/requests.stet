@@ -111,12 +111,7 @@ pub fn parse(input: [u8]) -> List<Order> fails BadLine | NotUtf8 {
   for index, line in uncut_lines {
     invariant batch.line_indexes()
       == range_list(0, index).filter(at => not may_be_skipped(uncut_lines[at]))
-    invariant every order in batch.orders { is_order_in(uncut_lines, order) }
-    invariant if batch.open_deal is some(deal) {
-      is_opening_in(uncut_lines, deal.line_number, deal.name)
-        and are_steps_in(uncut_lines, deal.step_line_numbers, deal.steps)
-    }
-
+    invariant batch.is_in(uncut_lines)
     invariant depth(uncut_lines[..index]) == if batch.open_deal is none { 0 } else { 1 }
     invariant every count in 0..=index { 0 <= depth(uncut_lines[..count]) <= 1 }
     invariant every earlier in uncut_lines[..index] { not is_wrong(earlier) }
@@ -157,6 +152,13 @@ fn Batch.add(edit self, line_number: Int, take line: Line) fails Problem {
       == (old self).line_indexes() + if old line is :nothing { [] } else { [line_number - 1] }
   }
 
+  // If the line is what the file says there, the batch still holds only what the file says.
+  claim every lines: [Str] {
+    if succeeds and (old self).is_in(lines) and is_line_in(lines, line_number, old line) {
+      @is_in(lines)
+    }
+  }
+
   match take line {
     :nothing => {}
     :request(step) => if edit @open_deal is some(deal) {
@@ -185,14 +187,7 @@ fn Deal.add(edit self, line_number: Int, take step: Step) {
 fn parse_line(take line: Str, edit words: List<Str>) -> Line fails Problem {
   claim fails == is_wrong(line)
   claim if succeeds { (result is :nothing) == may_be_skipped(line) }
-  claim if succeeds {
-    match result {
-      :nothing => true
-      :request(step) => says(line, step)
-      :deal(name) => opens_deal(line) and line.words().list()[1] == name
-      :end => ends_deal(line)
-    }
-  }
+  claim if succeeds { means(line, result) }
 
   is_skipped = line.is_blank() or line.trim_start().starts_with("#")
   if is_skipped { words.clear() } else { split_words(line, edit words) }

@@ -129,6 +129,27 @@ spec fn is_order_in(lines: [Str], order: Order) -> Bool {
   }
 }
 
+spec fn means(line: Str, parsed: Line) -> Bool {
+  match parsed {
+    :nothing => may_be_skipped(line)
+    :request(step) => says(line, step)
+    :deal(name) => opens_deal(line) and line.words().list()[1] == name
+    :end => ends_deal(line)
+  }
+}
+
+spec fn is_line_in(lines: [Str], line_number: Int, parsed: Line) -> Bool {
+  lines.get(line_number - 1) is some(line) and means(line, parsed)
+}
+
+spec fn Batch.is_in(self, lines: [Str]) -> Bool {
+  (every order in @orders { is_order_in(lines, order) })
+    and if @open_deal is some(deal) {
+      is_opening_in(lines, deal.line_number, deal.name)
+        and are_steps_in(lines, deal.step_line_numbers, deal.steps)
+    }
+}
+
 spec fn Batch.line_indexes(self) -> [Int] {
   @orders.flat_map(order => line_indexes(order)) + open_indexes(@open_deal)
 }
